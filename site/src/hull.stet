@@ -1,5 +1,6 @@
 // A capsule's eight nozzles, which the player can see.
 import ./nozzle { Mount, Nozzle }
+import ./effect { Effect }
 
 pub const nozzle_count = 8
 
@@ -9,9 +10,7 @@ pub type NozzleId = Int where 0 <= it < nozzle_count
 pub type Hull { pub readonly nozzles: List<Nozzle> }
   claim @nozzles.size == nozzle_count
   // No two nozzles have the same effect on the instruments.
-  claim every later in 0..nozzle_count {
-    every earlier in 0..later { @nozzles[earlier].effect() != @nozzles[later].effect() }
-  }
+  claim @nozzles.all_distinct(nozzle => nozzle.effect())
 
 // This is none unless there are eight nozzles with eight different effects.
 pub fn Hull.from_nozzles(nozzles: [Nozzle]) -> Hull? {
@@ -21,6 +20,11 @@ pub fn Hull.from_nozzles(nozzles: [Nozzle]) -> Hull? {
   }
 
   Hull { nozzles }
+}
+
+// What a nozzle does, given which one is dead.
+pub fn Hull.effect_of(self, nozzle: NozzleId, dead: NozzleId?) -> Effect {
+  if dead == nozzle { Effect {} } else { @nozzles[nozzle].effect() }
 }
 
 // The textbook layout, whose left side mirrors its right.
