@@ -1,0 +1,72 @@
+// The player's diagram: where they've stuck each label so far.
+import ./effect { Effect }
+import ./hull { Hull, NozzleId, nozzle_count }
+import ./wiring { Pair, Switch, Wiring }
+
+// There's a label for each switch, and a tag for the dead nozzle, which goes beside its letter.
+pub type Label = letter(Switch) | dead
+
+pub const labels: List<Label> = Switch.all.map(switch => Label.letter(switch)) + [Label.dead]
+
+// `places` has each switch's nozzle, in the order of the switches.
+pub type Diagram { places: List<NozzleId?>, pub readonly dead: NozzleId? }
+  claim @places.size == nozzle_count
+  // No nozzle ever has two letters.
+  claim every later in 0..nozzle_count {
+    every earlier in 0..later { @places[later] is none or @places[earlier] != @places[later] }
+  }
+
+pub fn Diagram.new() -> Diagram {
+  Diagram { places: List<NozzleId?>.filled(nozzle_count, none), dead: none }
+}
+
+pub fn Diagram.place_of(self, label: Label) -> NozzleId? {
+  match label {
+    :letter(switch) => @places[Int(switch)]
+    :dead => @dead
+  }
+}
+
+pub fn Diagram.switch_at(self, nozzle: NozzleId) -> Switch? {
+  Switch.all.first_where(switch => @places[Int(switch)] == nozzle)
+}
+
+pub fn Diagram.loose_labels(self) -> List<Label> {
+  labels.filter(label => @place_of(label) is none)
+}
+
+// Puts a label on a nozzle, or takes it off. A letter that's in the way trades places with it.
+pub fn Diagram.move(edit self, label: Label, to: NozzleId?) {
+  claim @place_of(label) == to
+
+  match label {
+    :dead => @dead = to
+    :letter(switch) => {
+      if to is not none and @places.find(to) is some(occupant) {
+        @places.swap(Int(switch), occupant)
+      } else {
+        @places[Int(switch)] = to
+      }
+    }
+  }
+}
+
+// What a pair would read if the diagram were right. It's none until both letters are placed.
+pub fn Diagram.predict(self, hull: Hull, pair: Pair) -> Effect? {
+  first = try @place_of(:letter(pair.first))
+  second = try @place_of(:letter(pair.second))
+  hull.effect_of(first, @dead).plus(hull.effect_of(second, @dead))
+}
+
+// The wiring that the diagram describes, once every label is on it.
+pub fn Diagram.finished(self) -> Wiring? {
+  claim (result is not none) == (@dead is not none and every place in @places { place is not none })
+  claim if result is some(wiring) {
+    @dead == wiring.dead
+      and every switch: Switch { @place_of(:letter(switch)) == wiring.nozzle_of(switch) }
+  }
+
+  var nozzles = List<NozzleId>()
+  for place in @places { nozzles.push(try place) }
+  Wiring.from_nozzles(nozzles, try @dead)
+}
