@@ -10,3 +10,7 @@ pub fn Effect.plus(self, other: Effect) -> Effect {
     spin: @spin + other.spin,
   }
 }
+
+pub fn Effect.times(self, factor: Int) -> Effect {
+  Effect { sideways: @sideways * factor, forward: @forward * factor, spin: @spin * factor }
+}
