@@ -22,6 +22,7 @@ pub fn Pair.between(one: Switch, other: Switch) -> Pair? {
 }
 
 pub fn Pair.name(self) -> Text { "{@first.letter} + {@second.letter}" }
+pub fn Pair.has(self, switch: Switch) -> Bool { @first == switch or @second == switch }
 
 // `nozzles` has each switch's nozzle, in the order of the switches.
 pub type Wiring { pub readonly nozzles: List<NozzleId>, pub readonly dead: NozzleId }

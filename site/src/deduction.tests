@@ -1,0 +1,43 @@
+import ./samples { in_order, pair, symmetric_capsule }
+
+test "a reading may have one cause or several" {
+  hull = Hull.symmetric()
+  expect causes_of(hull, Effect { spin: 6 }) == [Cause.both(1, 6)]
+  expect causes_of(hull, Effect { forward: 1, spin: 1 }) == [Cause.with_dead(3)]
+  expect causes_of(hull, Effect {}) == [Cause.both(0, 3), :both(1, 5), :both(2, 6), :both(4, 7)]
+}
+
+test "the first counts are those worked out by hand" {
+  capsule = symmetric_capsule(in_order, 7)
+  expect count_wirings(capsule.hull, []) == 322_560
+
+  // Two orders for the pair, six nozzles that could be dead, and 6! for the other switches.
+  expect count_wirings(capsule.hull, [capsule.fire(pair(:a, :b))]) == 2 * 6 * 720
+  expect count_wirings(capsule.hull, [capsule.fire(pair(:b, :f))]) == 4 * 2 * 6 * 720
+  expect count_wirings(capsule.hull, [capsule.fire(pair(:a, :h))]) == 2 * 7 * 720
+}
+
+fn orders_of(items: [NozzleId]) -> List<List<NozzleId>> {
+  if items.is_empty() { return [[]] }
+  items.flat_map(item => orders_of(items.filter(other => other != item)).map(rest => rest + [item]))
+}
+
+test "the count agrees with trying every wiring" {
+  real = symmetric_capsule([5, 1, 7, 0, 3, 6, 2, 4], 6)
+  pairs = [pair(:a, :b), pair(:d, :e), pair(:f, :h), pair(:b, :d), pair(:c, :g), pair(:a, :h)]
+  readings = pairs.map(fired => real.fire(fired))
+
+  // How many wirings fit the first reading, the first two, and so on.
+  var survivors = List.filled(readings.size, 0)
+  for order in orders_of(in_order) {
+    for dead in in_order {
+      guess = symmetric_capsule(order, dead)
+      for at, reading in readings {
+        if guess.fire(reading.pair) != reading { break }
+        survivors[at] += 1
+      }
+    }
+  }
+
+  for at, count in survivors { expect count_wirings(real.hull, readings[..at + 1]) == count }
+}
