@@ -22,6 +22,8 @@ pub table Mount   | x: Offset | y: Offset | jet_x: Step | jet_y: Step | place: S
   base_astern     | 1         | -3        | 0           | -1          | "base"
 }
 
+pub fn Mount.is_canted(self) -> Bool { @jet_x != 0 and @jet_y != 0 }
+
 pub type Side = left | right
 pub data Nozzle { side: Side, mount: Mount }
 

@@ -1,0 +1,93 @@
+// Builds capsules. A serial number always gives the same one, so a puzzle can be passed on.
+import random { Rng }
+import ./autopilot
+import ./capsule { Capsule }
+import ./effect { Effect }
+import ./hull { Hull, NozzleId, nozzle_count }
+import ./nozzle { Mount, Nozzle, Side }
+import ./wiring { Wiring }
+
+pub type Layout = symmetric | lopsided | canted
+
+pub table Model | title: Str  | layout: Layout | tank: Int | has_figures: Bool | summary: Str {
+  trainer       | "Trainer"   | :symmetric     | 16        | true              | "A textbook layout, and fuel for eight tests"
+  freighter     | "Freighter" | :lopsided      | 14        | true              | "Lopsided, with fuel for seven tests"
+  prototype     | "Prototype" | :canted        | 12        | true              | "Slanted nozzles, and fuel for six tests"
+  derelict      | "Derelict"  | :canted        | 12        | false             | "Six tests, and the diagram's figures have faded"
+}
+
+pub const highest_number = 9999
+pub type Number = Int where 1 <= it <= highest_number
+
+pub data Serial { model: Model, number: Number }
+
+pub fn Serial.title(self) -> Text { "{@model.title} {@number}" }
+
+// A serial as it's written in a link, such as "freighter-42".
+pub fn Serial.slug(self) -> Text { "{@model.name}-{@number}" }
+
+pub fn Serial.from_slug(slug: Str) -> Serial? {
+  (name, some(digits)) = slug.cut('-') else return none
+  Serial { model: try Model.from_name(name), number: try Number.of(try digits.to_int()) }
+}
+
+const in_order: List<NozzleId> = [0, 1, 2, 3, 4, 5, 6, 7]
+
+pub fn build(serial: Serial) -> Capsule {
+  var rng = random.stream(serial.number, Int(serial.model))
+  hull = design_hull(serial.model.layout, edit rng)
+  var nozzles = copy in_order
+  rng.shuffle(edit nozzles)
+  wire(hull, nozzles, rng.below(nozzle_count))
+}
+
+fn wire(hull: Hull, nozzles: [NozzleId], dead: NozzleId) -> Capsule {
+  Capsule { hull, wiring: Wiring.from_nozzles(nozzles, dead) else panic("a nozzle is repeated") }
+}
+
+// Draws layouts until one passes inspection.
+fn design_hull(layout: Layout, edit rng: Rng) -> Hull {
+  if layout == :symmetric { return Hull.symmetric() }
+  mounts = Mount.all.filter(mount => layout == :canted or not mount.is_canted())
+  loop {
+    nozzles = pick_side(:left, mounts, edit rng) + pick_side(:right, mounts, edit rng)
+    hull = Hull.from_nozzles(nozzles) else continue
+    if has_layout(hull, layout) and is_fair(hull) and is_steerable(hull) { return hull }
+  }
+}
+
+fn pick_side(side: Side, mounts: [Mount], edit rng: Rng) -> List<Nozzle> {
+  rng.sample(mounts, nozzle_count / 2)
+    .sorted_by(mount => Int(mount))
+    .map(mount => Nozzle { side, mount })
+}
+
+fn has_layout(hull: Hull, layout: Layout) -> Bool {
+  mounts = hull.nozzles.map(nozzle => nozzle.mount)
+  is_symmetric = mounts[..nozzle_count / 2] == mounts[nozzle_count / 2..]
+  match layout {
+    :symmetric => is_symmetric
+    :lopsided => not is_symmetric
+    :canted => not is_symmetric and mounts.count(mount => mount.is_canted()) >= 2
+  }
+}
+
+// In a fair hull, firing one switch with three others in turn identifies all four, so six tests are
+// always enough. A second explanation of those three readings would shift each of the three
+// partners by the same amount, so no gap between two effects may occur three times.
+fn is_fair(hull: Hull) -> Bool {
+  effects = hull.nozzles.map(nozzle => nozzle.effect()) + [Effect {}]
+  var gaps = Map<Effect, Int>()
+  for one in effects {
+    for other in effects {
+      if one != other { gaps.get_or_insert(one.plus(other.times(-1)), 0) += 1 }
+    }
+  }
+
+  gaps.all((_, count) => count < 3)
+}
+
+// The autopilot has to have a plan whichever nozzle the player marks as dead.
+fn is_steerable(hull: Hull) -> Bool {
+  in_order.all(dead => autopilot.plan(wire(hull, in_order, dead)) is not none)
+}

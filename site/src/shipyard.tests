@@ -1,0 +1,27 @@
+import ./deduction
+import ./samples { pair }
+
+test "the same six tests leave just one wiring, in every capsule" (serial: Serial) {
+  capsule = build(serial)
+  pairs = [pair(:a, :b), pair(:a, :c), pair(:a, :d), pair(:e, :f), pair(:e, :g), pair(:e, :h)]
+  expect deduction.count_wirings(capsule.hull, pairs.map(fired => capsule.fire(fired))) == 1
+}
+
+test "the trainer's hull passes the same inspection as the others" {
+  expect is_fair(Hull.symmetric()) and is_steerable(Hull.symmetric())
+}
+
+test "nozzles are numbered down the left side and then down the right" (serial: Serial) {
+  nozzles = build(serial).hull.nozzles
+  expect nozzles.count(nozzle => nozzle.side == :left) == 4
+  expect nozzles == nozzles.sorted_by(nozzle => (Int(nozzle.side), -nozzle.mount.y))
+}
+
+test "a serial is read back from its link" (serial: Serial) {
+  expect Serial.from_slug(serial.slug()) == serial
+}
+
+test "a damaged link has no serial" {
+  expect Serial.from_slug(each("", "trainer", "trainer-", "trainer-0", "trainer-10000", "tug-4"))
+    is none
+}
