@@ -34,7 +34,7 @@ pub table timing(maneuver: Maneuver) -> Timing {
 pub type Outcome = docked | crashed(tick: Int, point: Vector) | adrift
 
 // `path` has the capsule at every tick.
-pub data Flight { burns: List<Burn>, path: List<Body>, outcome: Outcome }
+pub data Flight { burns: List<Burn>, capsule: Capsule, path: List<Body>, outcome: Outcome }
 
 pub fn fly(burns: [Burn], capsule: Capsule) -> Flight {
   var body = start, path: List<Body> = [start]
@@ -47,11 +47,16 @@ pub fn fly(burns: [Burn], capsule: Capsule) -> Flight {
 
     path.push(body)
     point = station.contact(body) else continue
-    if station.latches(body) { return Flight { burns, path, outcome: :docked } }
-    return Flight { burns, path: path + rebound(body, point), outcome: :crashed(tick, point) }
+    if station.latches(body) { return Flight { burns, capsule, path, outcome: :docked } }
+    return Flight {
+      burns,
+      capsule,
+      path: path + rebound(body, point),
+      outcome: :crashed(tick, point),
+    }
   }
 
-  Flight { burns, path, outcome: :adrift }
+  Flight { burns, capsule, path, outcome: :adrift }
 }
 
 fn burn_at(burns: [Burn], tick: Int) -> Burn? {

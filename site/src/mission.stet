@@ -1,0 +1,143 @@
+// One game, from a full tank to the docking. Only this file sees the real wiring until it's flown.
+import ./autopilot { Burn }
+import ./capsule { Capsule, Reading }
+import ./diagram { Diagram, Label }
+import ./flight { Flight }
+import ./hull { Hull, NozzleId }
+import ./shipyard { Serial }
+import ./wiring { Pair, Switch, Wiring }
+
+// A unit for each switch. The dead nozzle costs the same, or the gauge would give it away.
+pub const test_cost = 2
+
+// This many tests are enough for any capsule.
+pub const par = 6
+
+pub type Stage = working | missed | docked | given_up
+pub type Refusal = launched | already_tested | out_of_fuel
+
+pub type Mission {
+  pub readonly serial: Serial,
+  capsule: Capsule,
+  pub readonly fuel: Int,
+  pub readonly readings: List<Reading> = [],
+  pub readonly diagram: Diagram = Diagram(),
+  // The tests that ground control has been asked to explain.
+  pub readonly hints: List<Pair> = [],
+  pub readonly has_missed: Bool = false,
+  pub readonly stage: Stage = :working,
+}
+  // Every test has been paid for in whole units, and the tank is never overdrawn.
+  claim @fuel >= 0 and @fuel == @serial.model.tank - test_cost * @readings.size
+  // The instruments never lie.
+  claim every reading in @readings { reading == @capsule.fire(reading.pair) }
+  // No fuel is spent on a pair that has been fired already.
+  claim every later in 0..@readings.size {
+    every earlier in 0..later { @readings[earlier].pair != @readings[later].pair }
+  }
+
+pub fn Mission.new(serial: Serial) -> Mission {
+  Mission { serial, capsule: shipyard.build(serial), fuel: serial.model.tank }
+}
+
+pub fn Mission.hull(self) -> Hull { @capsule.hull }
+
+pub fn Mission.reading_for(self, pair: Pair) -> Reading? {
+  @readings.first_where(reading => reading.pair == pair)
+}
+
+// Why this pair can't be fired now, if it can't.
+pub fn Mission.refusal(self, pair: Pair) -> Refusal? {
+  if @stage != :working { return :launched }
+  if @readings.any(reading => reading.pair == pair) { return :already_tested }
+  if @fuel < test_cost { return :out_of_fuel }
+  none
+}
+
+// Returns false if the test is refused.
+pub fn Mission.fire(edit self, pair: Pair) -> Bool {
+  spec is_new = every reading in old @readings { reading.pair != pair }
+  claim result == (old @stage == :working and is_new and old @fuel >= 2)
+  claim if result {
+    @fuel == old @fuel - 2 and @readings == old @readings + [@capsule.fire(pair)]
+  }
+
+  claim if not result { identical(self, old self) }
+  claim identical(@capsule, old @capsule)
+
+  if @refusal(pair) is not none { return false }
+  @readings.push(@capsule.fire(pair))
+  @fuel -= test_cost
+  true
+}
+
+pub fn Mission.ask_about(edit self, pair: Pair) {
+  if @stage == :working and not @hints.has(pair) { @hints.push(pair) }
+}
+
+pub fn Mission.move_label(edit self, label: Label, to: NozzleId?) {
+  claim if old @stage != :working { identical(self, old self) }
+
+  if @stage == :working { @diagram.move(label, to) }
+}
+
+// The capsule as the player believes it to be, once the diagram is finished.
+pub fn Mission.drawn(self) -> Capsule? {
+  Capsule { hull: @capsule.hull, wiring: try @diagram.finished() }
+}
+
+fn Mission.burns(self) -> List<Burn>? { autopilot.plan(try @drawn()) }
+
+// Whatever the real wiring, the dead nozzle and the readings are, the same diagram gets the same
+// burns.
+pub proof fn burns_follow_the_diagram_alone(one: Mission, other: Mission) {
+  require identical(one.hull(), other.hull()) and identical(one.diagram, other.diagram)
+  claim identical(one.burns(), other.burns())
+}
+
+// What really happens when the autopilot flies.
+pub fn Mission.flight(self) -> Flight? {
+  claim if result is some(flown) {
+    identical(some(flown.burns), @burns()) and identical(flown.capsule, @capsule)
+  }
+
+  flight.fly(try @burns(), @capsule)
+}
+
+// What the autopilot believes is happening.
+pub fn Mission.rehearsal(self) -> Flight? { flight.fly(try @burns(), try @drawn()) }
+
+pub fn Mission.launch(edit self) {
+  if @stage != :working { return }
+  flown = @flight() else return
+  if flown.outcome == :docked {
+    @stage = :docked
+  } else {
+    @stage = :missed
+    @has_missed = true
+  }
+}
+
+// After a miss, the player may go back to the diagram with the fuel that's left, or give up.
+pub fn Mission.revise(edit self) {
+  if @stage == :missed { @stage = :working }
+}
+
+pub fn Mission.give_up(edit self) {
+  if @stage == :missed { @stage = :given_up }
+}
+
+pub fn Mission.is_over(self) -> Bool { @stage is :docked | :given_up }
+
+pub fn Mission.answer(self) -> Wiring? {
+  if @is_over() { @capsule.wiring } else { none }
+}
+
+// A star for docking, another if the first diagram flown was wholly right, and a third if that was
+// also done within par and without hints.
+pub fn Mission.stars(self) -> Int {
+  if @stage != :docked { return 0 }
+  if @has_missed or @diagram.finished() != @capsule.wiring { return 1 }
+  if @readings.size > par or not @hints.is_empty() { return 2 }
+  3
+}
