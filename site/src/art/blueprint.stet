@@ -1,0 +1,123 @@
+// The diagram's drawing. Its callouts are buttons, which the page lays over it.
+import browser
+import math { pi }
+import ../rules/hull { Hull, NozzleId, nozzle_count }
+import ../rules/motion { Vector }
+import ../rules/nozzle { Nozzle }
+import ./craft
+import ./draw { Pen }
+
+pub const width = 520.0
+pub const height = 470.0
+
+const square = 42.0
+const center = Vector { x: width / 2.0, y: height / 2.0 }
+
+// How far the callouts reach in from each edge, and the least distance between their centers.
+const callout_reach = 108.0
+const callout_spacing = 100.0
+
+const paper = "#10386b"
+const ink = "#d7e9ff"
+const faint_ink = "#d7e9ff55"
+const chosen_ink = "#ffc15e"
+const dead_ink = "#ff6b5e"
+
+pub data Blueprint { hull: Hull, chosen: NozzleId? = none, dead: NozzleId? = none }
+
+pub fn Blueprint.paint(self, pen: Pen) {
+  paint_grid(pen)
+  @paint_capsule(pen)
+  paint_center_of_mass(pen)
+  for id, y in callout_heights(@hull) { @paint_leader(pen, id, y) }
+}
+
+// Where the center of each nozzle's callout goes, down the page.
+pub fn callout_heights(hull: Hull) -> List<F64> {
+  wanted = hull.nozzles.map(nozzle => badge(nozzle).y)
+  spread(wanted[..nozzle_count / 2]) + spread(wanted[nozzle_count / 2..])
+}
+
+// Moves crowded callouts apart, by averaging a push downward with a push upward.
+fn spread(wanted: [F64]) -> List<F64> {
+  var lowered: List<F64> = wanted, raised: List<F64> = wanted
+  for at in 1..wanted.size {
+    lowered[at] = max(lowered[at], lowered[at - 1] + callout_spacing)
+  }
+
+  for at in reverse 1..wanted.size {
+    raised[at - 1] = min(raised[at - 1], raised[at] - callout_spacing)
+  }
+
+  List.filled_by(wanted.size, at => {
+    top = callout_spacing * (F64(at) + 0.5)
+    bottom = height - callout_spacing * (F64(wanted.size - at) - 0.5)
+    ((lowered[at] + raised[at]) / 2.0).clamp(top, bottom)
+  })
+}
+
+// A nozzle's number sits just beyond its mouth.
+fn badge(nozzle: Nozzle) -> Vector {
+  (x, y) = nozzle.position()
+  (jet_x, jet_y) = nozzle.jet()
+  jet = Vector { x: F64(jet_x), y: F64(-jet_y) }
+  center + (Vector { x: F64(x), y: F64(-y) } + jet / jet.length()) * square
+}
+
+fn Blueprint.ink_for(self, nozzle: NozzleId) -> Str {
+  if @chosen == nozzle { chosen_ink } else if @dead == nozzle { dead_ink } else { ink }
+}
+
+fn paint_grid(pen: Pen) {
+  pen.fill_style = paper
+  pen.fill_rect(0, 0, width, height)
+  for step in -6..=6 {
+    color = if step == 0 { "#ffffff44" } else { "#ffffff1c" }
+    (x, y) = (center.x + F64(step) * square, center.y + F64(step) * square)
+    draw.line(pen, [(x, 0.0), (x, height)], color, 1.0)
+    draw.line(pen, [(0.0, y), (width, y)], color, 1.0)
+  }
+}
+
+fn Blueprint.paint_capsule(self, pen: Pen) {
+  pen.save()
+  pen.transform(square, 0, 0, -square, center.x, center.y)
+  craft.trace_hull(pen)
+  draw.fill(pen, "#ffffff14")
+  draw.stroke(pen, ink, 0.045)
+  craft.trace_probe(pen)
+  draw.stroke(pen, ink, 0.045)
+  for y in [0.8, 0.6, -2.6] { draw.line(pen, [(-2.0, y), (2.0, y)], faint_ink, 0.03) }
+  for x in [-0.6, 0.6] {
+    draw.disc(pen, x, 1.8, 0.3, "#ffffff14")
+    draw.stroke(pen, faint_ink, 0.04)
+  }
+
+  for id, nozzle in @hull.nozzles {
+    craft.trace_bell(pen, nozzle)
+    draw.fill(pen, @ink_for(id))
+  }
+
+  pen.restore()
+}
+
+// Engineers mark the center of mass with a quartered circle.
+fn paint_center_of_mass(pen: Pen) {
+  draw.disc(pen, center.x, center.y, 9.0, paper)
+  draw.stroke(pen, ink, 1.5)
+  for from in [0.0, pi] {
+    draw.path(pen, [(center.x, center.y)])
+    pen.arc(center.x, center.y, 9, from, from + pi / 2.0)
+    draw.fill(pen, ink)
+  }
+}
+
+fn Blueprint.paint_leader(self, pen: Pen, id: NozzleId, callout_y: F64) {
+  nozzle = @hull.nozzles[id]
+  from = badge(nozzle)
+  callout_x = if nozzle.side == :left { callout_reach } else { width - callout_reach }
+  draw.line(pen, [(from.x, from.y), (callout_x, callout_y)], @ink_for(id), 1.0)
+  draw.disc(pen, from.x, from.y, 11.0, paper)
+  draw.stroke(pen, @ink_for(id), 1.5)
+  draw.write(pen, "{id + 1}", from.x, from.y + 1.0, 14, @ink_for(id))
+}
