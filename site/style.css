@@ -66,6 +66,19 @@ canvas {
   }
 }
 
+button.big {
+  min-height: 46px;
+  font-size: 1rem;
+  font-weight: 700;
+
+  &:disabled {
+    opacity: 1;
+    border: 1px dashed #4a5872;
+    background: none;
+    color: var(--dim);
+  }
+}
+
 /* The gauges on the canvas use these three colors too. */
 .sideways { color: #5fd4ff }
 .forward { color: #b6f06e }

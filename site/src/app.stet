@@ -1,5 +1,6 @@
 // A puzzle in which the player works out how a capsule's thrusters are wired.
 import ./panels/diagram_panel { DiagramPanel }
+import ./panels/test_panel { TestPanel }
 
 view Page() {
   <div class="cockpit dark">
@@ -7,6 +8,7 @@ view Page() {
       <h1>"Eight Unlabeled Thrusters"</h1>
     </header>
     <main class="workbench">
+      <TestPanel/>
       <DiagramPanel/>
     </main>
   </div>

@@ -1,5 +1,8 @@
 // The mission that's being played.
 import ./rules/mission { Mission }
 import ./rules/shipyard { Serial }
+import ./rules/wiring { Pair }
 
-pub var mission = Mission(Serial { model: :trainer, number: 1 })
+pub var mission = Mission(Serial { model: :trainer, number: 11 })
+
+pub fn fire(pair: Pair) { _ = @mission.fire(pair) }

@@ -27,9 +27,13 @@ pub fn fill(pen: Pen, color: Str) {
   pen.fill()
 }
 
-pub fn disc(pen: Pen, x: F64, y: F64, radius: F64, color: Str) {
+pub fn circle(pen: Pen, x: F64, y: F64, radius: F64) {
   pen.begin_path()
   pen.arc(x, y, radius, 0, tau)
+}
+
+pub fn disc(pen: Pen, x: F64, y: F64, radius: F64, color: Str) {
+  circle(pen, x, y, radius)
   fill(pen, color)
 }
 

@@ -2,15 +2,17 @@
 import browser
 import ./blueprint { Blueprint }
 import ./draw { Pen }
+import ./gauges { Gauges }
 
 // Each canvas has twice as many pixels across as its drawing has units, for sharp screens.
 const sharpness = 2.0
 
-pub type Scene = blueprint(Blueprint)
+pub type Scene = blueprint(Blueprint) | gauges(Gauges)
 
 fn Scene.size(self) -> (F64, F64) {
   match self {
     :blueprint(_) => (blueprint.width, blueprint.height)
+    :gauges(_) => (gauges.width, gauges.height)
   }
 }
 
@@ -21,6 +23,7 @@ fn Scene.paint(self, pen: Pen) {
   pen.line_join = :round
   match self {
     :blueprint(drawing) => drawing.paint(pen)
+    :gauges(drawing) => drawing.paint(pen)
   }
 }
 

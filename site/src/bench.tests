@@ -1,0 +1,54 @@
+import test_tabs { BrowserTab, TestColor, css, open_tab, wait }
+import ./player
+
+with test_tabs
+
+fn readouts(tab: BrowserTab) -> List<Text> { tab.texts(css(".readouts dd")) }
+
+test "a test shows the sum of two nozzles, and costs two units" {
+  tab = open_tab("/")
+  expect tab.texts(css(".fuel p")) == ["Fuel: 16 units", "8 tests left"]
+  player.fire(tab, "CD")
+  expect readouts(tab) == ["−1", "+1", "+4"]
+  expect tab.texts(css(".fuel p")) == ["Fuel: 14 units", "7 tests left"]
+  expect tab.count(css(".tank .full")) == 14
+}
+
+test "it takes two switches to fire, and a third knocks down the first" {
+  tab = open_tab("/")
+  expect tab.is_disabled("Flip two switches")
+  tab.click("Switch H")
+  expect tab.is_disabled("Flip one more")
+  tab.click("Switch C")
+  tab.click("Switch A")
+  expect tab.is_enabled("Fire A + C (2 units)")
+  tab.click("Switch C")
+  expect tab.texts(css(".toggle[aria-pressed=true]")) == ["A"]
+}
+
+test "an empty tank refuses a new pair, but replays an old one" {
+  tab = open_tab("/")
+  for letters in ["AB", "AC", "AD", "AE", "AF", "AG", "AH", "BC"] { player.fire(tab, letters) }
+  tab.click("Switch D")
+  tab.click("Switch F")
+  expect tab.is_disabled("Out of fuel")
+  tab.click("Switch A")
+  tab.click("Replay A + F (free)")
+  expect readouts(tab) == ["0", "−1", "+1"]
+  expect tab.texts(css(".fuel p")) == ["Fuel: 0 units", "0 tests left"]
+}
+
+test "each needle comes to rest at its reading" {
+  tab = open_tab("/")
+  tab.set_frame_rate(4)
+  player.fire(tab, "CD")
+  wait(3s)
+
+  // The dials' centers are at 60, 180 and 300 across, and 58 down.
+  expect player.color_at(tab, "#gauges", 49.0 / 360.0, 47.0 / 116.0)
+    == TestColor { r: 95, g: 212, b: 255, a: 255 }
+  expect player.color_at(tab, "#gauges", 169.0 / 360.0, 47.0 / 116.0)
+    == TestColor { r: 182, g: 240, b: 110, a: 255 }
+  expect player.color_at(tab, "#gauges", 315.0 / 360.0, 0.5)
+    == TestColor { r: 255, g: 158, b: 203, a: 255 }
+}

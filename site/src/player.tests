@@ -1,0 +1,22 @@
+// What a player does, for the tests of the page.
+//
+// A first visit gets Trainer 11, from which the tests' answers were worked out by hand:
+//
+//   switch     A    B    C    D    E    F     G    H
+//   nozzle     5    6    4    7    3    8     1    2
+//   sideways   0   −1    0   −1   +1   dead   0   +1
+//   forward   −1    0   +1    0    0         −1    0
+//   spin      +1   −3   +1   +3   −3         −1   +3
+import test_tabs { BrowserTab, TestColor, css }
+
+// Fires two switches, given as "AB".
+pub fn fire(tab: BrowserTab, letters: Str) {
+  for letter in letters.chars { tab.click("Switch {letter}") }
+  tab.click("Fire {letters[..1]} + {letters[1..]} (2 units)")
+}
+
+// A canvas's color, at fractions of its width and height.
+pub fn color_at(tab: BrowserTab, canvas: Str, across: F64, down: F64) -> TestColor {
+  box = tab.bounding_box(css(canvas))
+  tab.color_at(css(canvas), across * box.width, down * box.height)
+}
