@@ -66,6 +66,19 @@ canvas {
   }
 }
 
+.camera {
+  position: relative;
+  margin: 0;
+
+  figcaption {
+    position: absolute;
+    inset: 8px 10px auto;
+    margin: 0;
+    color: #c5d0e0;
+    font: 600 0.75rem/1.4 var(--mono);
+  }
+}
+
 button.big {
   min-height: 46px;
   font-size: 1rem;

@@ -52,3 +52,16 @@ test "each needle comes to rest at its reading" {
   expect player.color_at(tab, "#gauges", 315.0 / 360.0, 0.5)
     == TestColor { r: 255, g: 158, b: 203, a: 255 }
 }
+
+test "the camera shows the capsule drift the way that the instruments say" {
+  tab = open_tab("/")
+  tab.set_frame_rate(4)
+  expect player.is_hull_at(tab, "#camera", 0.49, 0.54)
+
+  // C + D pushes forward and to the left.
+  player.fire(tab, "CD")
+  wait(3s)
+  expect tab.is_visible("Drift after C + D")
+  expect player.is_hull_at(tab, "#camera", 0.37, 0.37)
+  expect not player.is_hull_at(tab, "#camera", 0.49, 0.54)
+}

@@ -20,3 +20,8 @@ pub fn color_at(tab: BrowserTab, canvas: Str, across: F64, down: F64) -> TestCol
   box = tab.bounding_box(css(canvas))
   tab.color_at(css(canvas), across * box.width, down * box.height)
 }
+
+// The capsule's hull is pale, and the sky is dark.
+pub fn is_hull_at(tab: BrowserTab, canvas: Str, across: F64, down: F64) -> Bool {
+  color_at(tab, canvas, across, down).r > 130
+}

@@ -1,5 +1,7 @@
 // The capsule, drawn in its own frame: in squares of the grid, with y toward the nose.
 import browser
+import ../rules/hull { Hull }
+import ../rules/motion { Body }
 import ../rules/nozzle { Nozzle }
 import ./draw { Pen }
 
@@ -26,4 +28,55 @@ pub fn trace_bell(pen: Pen, nozzle: Nozzle) {
   draw.path(pen, [(0.0, 0.06), (0.2, 0.06), (0.6, 0.22), (0.6, -0.22), (0.2, -0.06), (0.0, -0.06)])
   pen.close_path()
   pen.restore()
+}
+
+// Moves the pen's frame from the world's to the capsule's.
+pub fn move_to_body(pen: Pen, body: Body) {
+  pen.translate(body.position.x, body.position.y)
+  pen.rotate(-body.heading)
+}
+
+pub fn paint_outline(pen: Pen, body: Body, color: Str) {
+  pen.save()
+  move_to_body(pen, body)
+  trace_hull(pen)
+  draw.stroke(pen, color, 0.09)
+  trace_probe(pen)
+  draw.stroke(pen, color, 0.09)
+  pen.restore()
+}
+
+pub fn paint(pen: Pen, body: Body, hull: Hull) {
+  pen.save()
+  move_to_body(pen, body)
+  trace_probe(pen)
+  draw.shade(pen, (-0.6, 0.0), (0.6, 0.0), ["#d5dce6", "#5b6578"])
+  pen.fill()
+  trace_hull(pen)
+  draw.shade(pen, (-2.0, 0.0), (2.0, 0.0), ["#cfd7e4", "#ffffff", "#d3dae6", "#78849b"])
+  pen.fill()
+  paint_trim(pen)
+  for nozzle in hull.nozzles {
+    trace_bell(pen, nozzle)
+    draw.fill(pen, "#d08a4e")
+  }
+
+  pen.restore()
+}
+
+// The heat shield, the gold foil, the radiators and the windows.
+fn paint_trim(pen: Pen) {
+  draw.line(pen, [(-2.0, 0.75), (2.0, 0.75)], "#2a3040", 0.3)
+  draw.shade(pen, (-2.0, 0.0), (2.0, 0.0), ["#c9922f", "#ffdf8a", "#cf9a36", "#6b4715"])
+  pen.fill_rect(-2, -3, 4, 0.8)
+  draw.line(pen, [(-2.0, 0.3), (2.0, 0.3)], "#e0523f", 0.16)
+  for x in [-1.5, -0.85, 0.0, 0.85, 1.5] {
+    draw.line(pen, [(x, -0.1), (x, -1.9)], "#39445a55", 0.1)
+  }
+
+  for x in [-0.6, 0.6] {
+    draw.disc(pen, x, 1.8, 0.33, "#12305c")
+    draw.stroke(pen, "#6b778c", 0.09)
+    draw.disc(pen, x - 0.1, 1.9, 0.09, "#a9dcff")
+  }
 }

@@ -3,16 +3,18 @@ import browser
 import ./blueprint { Blueprint }
 import ./draw { Pen }
 import ./gauges { Gauges }
+import ./tracking { Tracking }
 
 // Each canvas has twice as many pixels across as its drawing has units, for sharp screens.
 const sharpness = 2.0
 
-pub type Scene = blueprint(Blueprint) | gauges(Gauges)
+pub type Scene = blueprint(Blueprint) | gauges(Gauges) | tracking(Tracking)
 
 fn Scene.size(self) -> (F64, F64) {
   match self {
     :blueprint(_) => (blueprint.width, blueprint.height)
     :gauges(_) => (gauges.width, gauges.height)
+    :tracking(_) => (tracking.width, tracking.height)
   }
 }
 
@@ -24,6 +26,7 @@ fn Scene.paint(self, pen: Pen) {
   match self {
     :blueprint(drawing) => drawing.paint(pen)
     :gauges(drawing) => drawing.paint(pen)
+    :tracking(drawing) => drawing.paint(pen)
   }
 }
 

@@ -1,6 +1,7 @@
-// The instruments, the switches and the fuel.
+// The camera, the instruments, the switches and the fuel.
 import ../art/gauges { Gauges }
 import ../art/picture { Picture }
+import ../art/tracking { Tracking }
 import ../bench
 import ../game
 import ../rules/effect { Effect, Instrument }
@@ -8,9 +9,12 @@ import ../rules/mission { test_cost }
 import ../rules/wiring { Switch }
 import ./figures { Figure }
 
+live shown = bench.shown?.effect else Effect {}
+
 pub view TestPanel() {
   <section class="panel" aria-label="Tests">
     <h2>"Fire two switches"</h2>
+    <Camera/>
     <Instruments/>
     <Switches/>
     <Fuel/>
@@ -18,9 +22,22 @@ pub view TestPanel() {
   </section>
 }
 
-view Instruments() {
-  live shown = bench.shown?.effect else Effect {}
+view Camera() {
+  live drawing = Tracking { hull: game.mission.hull(), shown: @shown, seconds: bench.seconds }
 
+  <figure class="camera">
+    <Picture scene={:tracking(@drawing)} label="The capsule, drifting above the Earth" id="camera"/>
+    <figcaption>
+      if bench.shown is some(reading) {
+        "Drift after {reading.pair.name()}"
+      } else {
+        "Holding still"
+      }
+    </figcaption>
+  </figure>
+}
+
+view Instruments() {
   <div class="instruments">
     <Picture
       scene={:gauges(Gauges { shown: @shown, seconds: bench.seconds })}
