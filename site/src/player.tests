@@ -25,3 +25,14 @@ pub fn color_at(tab: BrowserTab, canvas: Str, across: F64, down: F64) -> TestCol
 pub fn is_hull_at(tab: BrowserTab, canvas: Str, across: F64, down: F64) -> Bool {
   color_at(tab, canvas, across, down).r > 130
 }
+
+pub fn stick(tab: BrowserTab, label: Str, nozzle: Int) {
+  tab.click("Label {label}")
+  tab.click("Nozzle {nozzle}")
+}
+
+pub fn labels_on(tab: BrowserTab, nozzle: Int) -> List<Text> {
+  tab.texts(css("#callout-{nozzle} .tape"))
+}
+
+pub fn loose_labels(tab: BrowserTab) -> Text { tab.texts(css(".loose .tape")).join(" ") }

@@ -21,17 +21,122 @@
   &.right { right: 1cqw }
 }
 
-.nozzle-number {
-  position: absolute;
-  top: 0.4cqw;
-  left: 1.3cqw;
-  color: #d7e9ff;
-  font: 600 1em/1.5 var(--mono);
-}
-
 .callout :global(.figure) {
   flex-direction: column;
   justify-content: end;
   gap: 0;
   line-height: 1.2;
+}
+
+.is-dead :global(.figures) {
+  opacity: 0.4;
+  pointer-events: none;
+}
+
+.socket {
+  position: absolute;
+  inset: -1px;
+  display: flex;
+  align-items: start;
+  justify-content: start;
+  width: auto;
+  padding: 0.4cqw 1.3cqw;
+  border-radius: inherit;
+  background: none;
+  color: #d7e9ff;
+  font: 600 1em/1.5 var(--mono);
+
+  /* This is the patch of glue that the label left behind. */
+  &::after {
+    content: "";
+    position: absolute;
+    inset: 1.3cqw 6.3cqw auto;
+    height: 6.2cqw;
+    border: 1px dashed #d7e9ff66;
+    border-radius: 3px;
+  }
+
+  &:hover { background: #ffffff12 }
+  &[aria-pressed="true"] { box-shadow: 0 0 0 2px var(--amber), 0 0 16px #ffb34788 }
+}
+
+/* A label is a strip of embossed tape. */
+.tape {
+  display: grid;
+  place-content: center;
+  min-width: 36px;
+  height: 34px;
+  min-height: 0;
+  padding: 0 6px;
+  border-radius: 3px;
+  background: linear-gradient(#ffd98e, #f0a637);
+  box-shadow: 0 2px 4px #0009;
+  color: #291900;
+  font: 800 1.15rem/1 var(--mono);
+  text-shadow: 0 1px #ffffff88;
+
+  &.dead {
+    background: linear-gradient(#d63c2e, #a52318);
+    color: white;
+    font-size: 0.9rem;
+    text-shadow: 0 1px #0008;
+  }
+
+  &[aria-pressed="true"] {
+    scale: 1.15;
+    box-shadow: 0 0 0 2px white, 0 6px 14px #000;
+  }
+}
+
+.callout .tape {
+  position: absolute;
+  inset: 0.8cqw 5.6cqw auto;
+  width: auto;
+  min-width: 0;
+  height: 7cqw;
+  font-size: 4.6cqw;
+  rotate: -2deg;
+
+  &.dead {
+    inset: auto 2.5cqw -2.2cqw;
+    height: 6cqw;
+    font-size: 3.4cqw;
+    rotate: -6deg;
+  }
+}
+
+.tray {
+  display: grid;
+  flex: 1;
+  align-content: center;
+  gap: 10px;
+  padding: 12px 8px 8px;
+  border-radius: 8px;
+  background: var(--well);
+  color: var(--dim);
+  font-size: 0.85rem;
+  text-align: center;
+  outline: none;
+}
+
+.loose {
+  display: flex;
+  flex-wrap: wrap;
+  justify-content: center;
+  gap: 10px;
+  min-height: 34px;
+}
+
+@media (prefers-reduced-motion: no-preference) {
+  .loose .tape {
+    animation: float 3.1s ease-in-out infinite alternate;
+
+    &:nth-child(3n) { animation-duration: 2.3s; animation-delay: -1s }
+    &:nth-child(2n) { animation-direction: alternate-reverse }
+  }
+}
+
+@keyframes float {
+  from { transform: translateY(-3px) rotate(-7deg) }
+  to { transform: translateY(3px) rotate(6deg) }
 }

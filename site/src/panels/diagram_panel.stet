@@ -1,30 +1,85 @@
-// The diagram, with a callout for each nozzle.
+// The diagram, with a callout for each nozzle, and the tray of loose labels.
 import ../art/blueprint { Blueprint }
 import ../art/picture { Picture }
 import ../game
+import ../labeling
+import ../rules/diagram { Label }
 import ../rules/hull { NozzleId }
 import ./figures { Figures }
 
+live hull = game.mission.hull()
+live drawn = game.mission.diagram
+live has_figures = game.mission.serial.model.has_figures
+
 pub view DiagramPanel() {
-  live hull = game.mission.hull()
+  live drawing = Blueprint { hull: @hull, chosen: labeling.chosen_nozzle, dead: @drawn.dead }
 
   <section class="panel diagram" aria-label="Diagram">
     <h2>"Label the nozzles"</h2>
     <div class="blueprint">
-      <Picture
-        scene={:blueprint(Blueprint { hull: @hull })}
-        label="The capsule from above, nose up"
-      />
+      <Picture scene={:blueprint(@drawing)} label="The capsule from above, nose up" id="blueprint"/>
       for id, y in blueprint.callout_heights(@hull) key id { <Callout id={id} y={y}/> }
     </div>
+    <Tray/>
   </section>
 }
 
 view Callout(id: NozzleId, y: F64) {
-  live nozzle = game.mission.hull().nozzles[id]
+  live nozzle = @hull.nozzles[id]
 
-  <div class="callout {@nozzle.side.name}" style.top="{100.0 * y / blueprint.height}%">
-    <span class="nozzle-number">"{id + 1}"</span>
-    <Figures shown={@nozzle.effect()}/>
+  <div
+    id="callout-{id + 1}"
+    class="callout {@nozzle.side.name}"
+    class.is-dead={@drawn.dead == id}
+    style.top="{100.0 * y / blueprint.height}%"
+  >
+    <button
+      class="plain socket"
+      aria-label="Nozzle {id + 1}"
+      aria-describedby="about-{id + 1}"
+      aria-pressed={labeling.chosen_nozzle == id}
+      on.click={labeling.press_nozzle(id)}
+    >
+      "{id + 1}"
+    </button>
+    <span id="about-{id + 1}" hidden>{@nozzle.in_words()}</span>
+    if @has_figures { <Figures shown={@nozzle.effect()}/> }
+    for label in diagram.labels key label.name() {
+      if @drawn.place_of(label) == id { <Tape label={label}/> }
+    }
+  </div>
+}
+
+view Tape(label: Label) {
+  <button
+    class="plain tape"
+    class.dead={label == :dead}
+    aria-label="Label {label.name()}"
+    aria-pressed={labeling.chosen_label == label}
+    on.click={labeling.press_label(label)}
+  >
+    {label.name()}
+  </button>
+}
+
+view Tray() {
+  <div class="tray" tabindex="-1">
+    <div class="loose">
+      for label in @drawn.loose_labels() key label.name() { <Tape label={label}/> }
+    </div>
+    <p role="status">
+      if labeling.chosen_label is some(label) {
+        "Now choose a nozzle for {label.name()}. "
+        if @drawn.place_of(label) is not none {
+          <button class="link" on.click={labeling.move(label, none)}>"Or peel it off"</button>
+        }
+      } else if labeling.chosen_nozzle is some(nozzle) {
+        "Now choose a label for nozzle {nozzle + 1}."
+      } else if @drawn.loose_labels().is_empty() {
+        "Every label is on. You can still move them."
+      } else {
+        "Choose a label, and then its nozzle."
+      }
+    </p>
   </div>
 }

@@ -6,6 +6,10 @@ import ./wiring { Pair, Switch, Wiring }
 // There's a label for each switch, and a tag for the dead nozzle, which goes beside its letter.
 pub type Label = letter(Switch) | dead
 
+pub fn Label.name(self) -> Str {
+  if self is :letter(switch) { switch.letter } else { "DEAD" }
+}
+
 pub const labels: List<Label> = Switch.all.map(switch => Label.letter(switch)) + [Label.dead]
 
 // `places` has each switch's nozzle, in the order of the switches.

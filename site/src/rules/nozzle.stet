@@ -44,3 +44,15 @@ pub fn Nozzle.effect(self) -> Effect {
   (jet_x, jet_y) = @jet()
   Effect { sideways: -jet_x, forward: -jet_y, spin: x * jet_y - y * jet_x }
 }
+
+// All that the drawing shows of a nozzle, for someone who can't see it.
+pub fn Nozzle.in_words(self) -> Text {
+  along = if @mount.y > 0 { "{@mount.y} ahead" } else { "{-@mount.y} astern" }
+  var ways = List<Text>()
+  if @mount.jet_x != 0 { ways.push(@side.name) }
+  if @mount.jet_y != 0 {
+    ways.push(if @mount.jet_y > 0 { "ahead" } else { "astern" })
+  }
+
+  "On the {@mount.place}, {@mount.x} {@side.name} and {along} of center, pointing {ways.join(" and ")}"
+}

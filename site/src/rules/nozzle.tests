@@ -15,3 +15,8 @@ test "a canted jet acts as its two straight jets together" (side: Side) {
   out = Nozzle { side, mount: :nose_out }
   expect Nozzle { side, mount: :nose_canted }.effect() == ahead.effect().plus(out.effect())
 }
+
+test "a nozzle is described by its place and its jet" {
+  expect Nozzle { side: :left, mount: :waist_canted }.in_words()
+    == "On the waist, 2 left and 1 astern of center, pointing left and astern"
+}
