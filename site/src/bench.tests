@@ -1,4 +1,4 @@
-import test_tabs { BrowserTab, TestColor, css, open_tab, wait }
+import test_tabs { BrowserTab, TestColor, css, wait }
 import ./player
 
 with test_tabs
@@ -6,7 +6,7 @@ with test_tabs
 fn readouts(tab: BrowserTab) -> List<Text> { tab.texts(css(".readouts dd")) }
 
 test "a test shows the sum of two nozzles, and costs two units" {
-  tab = open_tab("/")
+  tab = player.sit_down()
   expect tab.texts(css(".fuel p")) == ["Fuel: 16 units", "8 tests left"]
   player.fire(tab, "CD")
   expect readouts(tab) == ["−1", "+1", "+4"]
@@ -15,7 +15,7 @@ test "a test shows the sum of two nozzles, and costs two units" {
 }
 
 test "it takes two switches to fire, and a third knocks down the first" {
-  tab = open_tab("/")
+  tab = player.sit_down()
   expect tab.is_disabled("Flip two switches")
   tab.click("Switch H")
   expect tab.is_disabled("Flip one more")
@@ -27,7 +27,7 @@ test "it takes two switches to fire, and a third knocks down the first" {
 }
 
 test "an empty tank refuses a new pair, but replays an old one" {
-  tab = open_tab("/")
+  tab = player.sit_down()
   for letters in ["AB", "AC", "AD", "AE", "AF", "AG", "AH", "BC"] { player.fire(tab, letters) }
   tab.click("Switch D")
   tab.click("Switch F")
@@ -39,8 +39,7 @@ test "an empty tank refuses a new pair, but replays an old one" {
 }
 
 test "each needle comes to rest at its reading" {
-  tab = open_tab("/")
-  tab.set_frame_rate(4)
+  tab = player.sit_down()
   player.fire(tab, "CD")
   wait(3s)
 
@@ -54,8 +53,7 @@ test "each needle comes to rest at its reading" {
 }
 
 test "the camera shows the capsule drift the way that the instruments say" {
-  tab = open_tab("/")
-  tab.set_frame_rate(4)
+  tab = player.sit_down()
   expect player.is_hull_at(tab, "#camera", 0.49, 0.54)
 
   // C + D pushes forward and to the left.

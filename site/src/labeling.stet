@@ -1,7 +1,10 @@
-// Sticking labels on the diagram. The player chooses a label and a nozzle, in either order.
+// Sticking labels on the diagram. The player chooses a label and a nozzle, in either order,
+// or drags the one to the other.
+import page
+import extra/sortable/dragging
 import ./game
 import ./rules/diagram { Label }
-import ./rules/hull { NozzleId }
+import ./rules/hull { NozzleId, nozzle_count }
 
 type Choice = nothing | label(Label) | nozzle(NozzleId)
 
@@ -34,4 +37,30 @@ pub fn press_label(label: Label) {
     :label(held) if place is not none => move(held, place)
     else => @choice = :label(label)
   }
+}
+
+live drag =
+  dragging.drag<Label>(on.lift: @choice = :label(value), on.drop: drop(), on.cancel: cancel())
+
+// The label that's being dragged, and where in the window it is.
+pub live dragged: Label? = if @drag.is_lifted { @chosen_label } else { none }
+pub live pointer = @drag.pointer
+
+pub fn grab(label: Label, event: PointerEvent) { @drag.begin(label, event.handle, on_handle: true) }
+
+// A label that's let go anywhere but on a callout floats back to the tray.
+fn drop() {
+  label = @chosen_label else return
+  move(label, nozzle_under_pointer())
+}
+
+fn nozzle_under_pointer() -> NozzleId? {
+  for nozzle in 0..nozzle_count {
+    box = page.rect("#callout-{nozzle + 1}") else continue
+    if 0.0 <= @pointer.x - box.x <= box.width and 0.0 <= @pointer.y - box.y <= box.height {
+      return nozzle
+    }
+  }
+
+  none
 }

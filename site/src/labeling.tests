@@ -1,10 +1,10 @@
-import test_tabs { open_tab }
+import test_tabs { css }
 import ./player { labels_on, loose_labels, stick }
 
 with test_tabs
 
 test "a label and a nozzle can be chosen in either order" {
-  tab = open_tab("/")
+  tab = player.sit_down()
   stick(tab, "C", 2)
   tab.click("Nozzle 7")
   expect tab.is_visible("Now choose a label for nozzle 7.")
@@ -14,7 +14,7 @@ test "a label and a nozzle can be chosen in either order" {
 }
 
 test "two letters on the diagram trade places, and the dead tag joins one" {
-  tab = open_tab("/")
+  tab = player.sit_down()
   stick(tab, "A", 1)
   stick(tab, "B", 8)
   for label in ["A", "B", "DEAD", "A"] { tab.click("Label {label}") }
@@ -22,7 +22,7 @@ test "two letters on the diagram trade places, and the dead tag joins one" {
 }
 
 test "a label can be peeled off" {
-  tab = open_tab("/")
+  tab = player.sit_down()
   stick(tab, "E", 3)
   tab.click("Label E")
   tab.click("Or peel it off")
@@ -30,8 +30,29 @@ test "a label can be peeled off" {
 }
 
 test "a label that's pressed twice is put down again" {
-  tab = open_tab("/")
+  tab = player.sit_down()
   tab.click("Label E")
   stick(tab, "E", 3)
   expect labels_on(tab, 3).is_empty()
+}
+
+test "a label is dragged to a nozzle, on to another, and off the diagram" {
+  tab = player.sit_down()
+  tab.drag("Label G", "Nozzle 4")
+  expect labels_on(tab, 4) == ["G"]
+  tab.drag("Label G", "Nozzle 5")
+  expect labels_on(tab, 4).is_empty() and labels_on(tab, 5) == ["G"]
+  tab.drag("Label G", css("#blueprint"))
+  expect loose_labels(tab) == "A B C D E F G H DEAD"
+  expect tab.count(css(".tape[aria-pressed=true]")) == 0
+}
+
+test "a drag that's interrupted leaves the label where it was" {
+  tab = player.sit_down()
+  stick(tab, "G", 4)
+  tab.finger_down("Label G", 10.0, 10.0)
+  tab.finger_move("Nozzle 5", 30.0, 30.0)
+  expect tab.count(css(".dragged")) == 1
+  tab.cancel_touch()
+  expect tab.count(css(".dragged")) == 0 and labels_on(tab, 4) == ["G"]
 }

@@ -7,7 +7,14 @@
 //   sideways   0   −1    0   −1   +1   dead   0   +1
 //   forward   −1    0   +1    0    0         −1    0
 //   spin      +1   −3   +1   +3   −3         −1   +3
-import test_tabs { BrowserTab, TestColor, css }
+import test_tabs { BrowserTab, TestColor, css, open_tab }
+
+// A low frame rate makes the animations quick to test.
+pub fn sit_down() -> BrowserTab {
+  tab = open_tab("/")
+  tab.set_frame_rate(4)
+  tab
+}
 
 // Fires two switches, given as "AB".
 pub fn fire(tab: BrowserTab, letters: Str) {

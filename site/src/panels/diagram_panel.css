@@ -74,6 +74,18 @@
   color: #291900;
   font: 800 1.15rem/1 var(--mono);
   text-shadow: 0 1px #ffffff88;
+  cursor: grab;
+  touch-action: none;
+
+  &.lifted { opacity: 0.25 }
+
+  &.dragged {
+    position: fixed;
+    z-index: 5;
+    translate: -50% -50%;
+    scale: 1.2;
+    pointer-events: none;
+  }
 
   &.dead {
     background: linear-gradient(#d63c2e, #a52318);

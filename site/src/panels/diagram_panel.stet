@@ -21,6 +21,16 @@ pub view DiagramPanel() {
       for id, y in blueprint.callout_heights(@hull) key id { <Callout id={id} y={y}/> }
     </div>
     <Tray/>
+    if labeling.dragged is some(label) {
+      <div
+        class="tape dragged"
+        class.dead={label == :dead}
+        style.left="{labeling.pointer.x}px"
+        style.top="{labeling.pointer.y}px"
+      >
+        {label.name()}
+      </div>
+    }
   </section>
 }
 
@@ -56,7 +66,9 @@ view Tape(label: Label) {
     class.dead={label == :dead}
     aria-label="Label {label.name()}"
     aria-pressed={labeling.chosen_label == label}
+    class.lifted={labeling.dragged == label}
     on.click={labeling.press_label(label)}
+    on.pointerdown={labeling.grab(label, event)}
   >
     {label.name()}
   </button>
@@ -78,7 +90,7 @@ view Tray() {
       } else if @drawn.loose_labels().is_empty() {
         "Every label is on. You can still move them."
       } else {
-        "Choose a label, and then its nozzle."
+        "Drag each label to its nozzle, or press one and then the other."
       }
     </p>
   </div>
