@@ -44,6 +44,13 @@ canvas {
   display: grid;
   grid-template-columns: minmax(0, 37fr) minmax(0, 33fr) minmax(0, 52fr);
   gap: 14px;
+  counter-reset: step;
+
+  h2::before {
+    counter-increment: step;
+    content: counter(step) " ";
+    color: var(--amber);
+  }
 }
 
 .panel {

@@ -1,5 +1,6 @@
 // A puzzle in which the player works out how a capsule's thrusters are wired.
 import ./panels/diagram_panel { DiagramPanel }
+import ./panels/log_panel { LogPanel }
 import ./panels/test_panel { TestPanel }
 
 view Page() {
@@ -9,6 +10,7 @@ view Page() {
     </header>
     <main class="workbench">
       <TestPanel/>
+      <LogPanel/>
       <DiagramPanel/>
     </main>
   </div>

@@ -1,0 +1,68 @@
+// Advice from the ground, which knows no more than the player does.
+import icons { Icon }
+import ../bench
+import ../game
+import ../rules/capsule { Reading }
+import ../rules/deduction { Cause }
+import ../rules/mission { test_cost }
+import ../rules/shipyard { Model }
+
+pub view GroundControl() {
+  <div class="radio">
+    <h3><Icon name={icons.radio_tower}/>"Ground control"</h3>
+    <p class="hint" role="status">
+      if bench.shown is some(reading) and is_explained(reading) { {explanation(reading)} }
+    </p>
+    <p class="advice">{advice()}</p>
+    if bench.shown is some(reading) and not is_explained(reading) {
+      <button class="small" on.click={game.ask_about(reading.pair)}>
+        "Explain {reading.pair.name()}"
+      </button>
+      <small>"Asking costs the third star."</small>
+    }
+  </div>
+}
+
+// The trainer's first test is a worked example, which costs nothing.
+fn is_explained(reading: Reading) -> Bool {
+  is_example = game.mission.serial.model == :trainer and game.mission.readings.first() == reading
+  is_example or game.mission.hints.has(reading.pair)
+}
+
+fn explanation(reading: Reading) -> Text {
+  causes = deduction.causes_of(game.mission.hull(), reading.effect)
+  verb = if causes.size == 1 { "must be" } else { "could be" }
+  "{reading.pair.name()} {verb} nozzles {causes.map(in_words).join(", or ")}, either way round."
+}
+
+fn in_words(cause: Cause) -> Text {
+  match cause {
+    :both(one, other) => "{one + 1} and {other + 1}"
+    :with_dead(one) => "{one + 1} and the dead one"
+  }
+}
+
+fn advice() -> Str {
+  tests = game.mission.readings.size
+  if tests == 0 { return briefing(game.mission.serial.model) }
+  if game.suspects == 1 {
+    return "That’s all the data you need. Place the labels so that every test fits, and you’re go for docking."
+  }
+
+  if game.mission.fuel < test_cost {
+    return "The test tank is dry. Find a diagram that fits every test, and we’ll cross our fingers down here."
+  }
+
+  if tests == 1 {
+    return "Now keep one of those switches and change its partner. The nozzle that turns up in both readings belongs to the switch you kept."
+  }
+
+  "Look for two nozzles whose effects add up to each reading. If one nozzle matches all by itself, its partner may be the dead one."
+}
+
+table briefing(model: Model) -> Str {
+  :trainer   => "Your labels have floated off, and one nozzle is dead. Flip two switches and fire. The dials show both nozzles added together, and the diagram shows what each does alone."
+  :freighter => "This one was built around its cargo, so the two sides don’t match. Check the diagram before you spend any fuel."
+  :prototype => "A slanted nozzle pushes two ways at once. Six tests are enough: fire one switch with three partners, and then do the same with the other four."
+  :derelict  => "The figures have faded. A nozzle pushes 1 away from where it points, and spins by its lever arm: the squares between its line and the center. A slanted one acts as two straight ones."
+}

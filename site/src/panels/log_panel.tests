@@ -1,0 +1,47 @@
+import test_tabs { css }
+import ../player { fire, stick }
+
+with test_tabs
+
+test "the log lists the tests in order, and puts an earlier one back on the dials" {
+  tab = player.sit_down()
+  expect tab.is_visible("No tests yet.")
+  fire(tab, "CD")
+  fire(tab, "AB")
+  expect tab.texts(css(".log tbody tr")) == ["C + D −1 +1 +4 –", "A + B −1 −1 −2 –"]
+  tab.click("Show C + D")
+  expect tab.texts(css(".readouts dd")) == ["−1", "+1", "+4"]
+  expect tab.is_visible("Fuel: 12 units")
+}
+
+test "the log checks the diagram against the reading, and not against the answer" {
+  tab = player.sit_down()
+  fire(tab, "AB")
+  stick(tab, "A", 6)
+  expect tab.texts(css(".check")) == ["–"]
+  stick(tab, "B", 5)
+  expect tab.texts(css(".check")) == ["fits"]
+  stick(tab, "DEAD", 5)
+  expect tab.texts(css(".check")) == ["clash"]
+}
+
+test "the count of wirings falls with each test, down to one" {
+  tab = player.sit_down()
+  expect tab.texts(css(".suspects")) == ["322,560 wirings are still possible"]
+  for (letters, count) in [("AB", "8,640"), ("AC", "600"), ("AD", "96"), ("EG", "8"), ("EH", "1")] {
+    fire(tab, letters)
+    expect tab.texts(css(".suspects strong")) == [count]
+  }
+
+  expect tab.has_text(css(".advice"), "all the data you need")
+}
+
+test "ground control explains the trainer's first test, and others when it's asked" {
+  tab = player.sit_down()
+  fire(tab, "AF")
+  expect tab.texts(css(".hint")) == ["A + F must be nozzles 5 and the dead one, either way round."]
+  fire(tab, "BH")
+  expect not tab.has_text(css(".radio"), "either way round")
+  tab.click("Explain B + H")
+  expect tab.has_text(css(".hint"), "could be nozzles 1 and 4, or 2 and 6, or 3 and 7, or 5 and 8,")
+}
