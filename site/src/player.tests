@@ -43,3 +43,11 @@ pub fn labels_on(tab: BrowserTab, nozzle: Int) -> List<Text> {
 }
 
 pub fn loose_labels(tab: BrowserTab) -> Text { tab.texts(css(".loose .tape")).join(" ") }
+
+// Trainer 11's letters, in the order of its nozzles.
+pub const answer = "GHECABDF"
+
+pub fn label_all(tab: BrowserTab, letters: Str, dead: Int) {
+  for at, letter in letters.bytes { stick(tab, "{Char(letter)}", at + 1) }
+  stick(tab, "DEAD", dead)
+}

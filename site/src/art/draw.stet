@@ -55,3 +55,13 @@ pub fn shade(pen: Pen, from: Point, to: Point, colors: [Str]) {
 
   pen.fill_style = gradient
 }
+
+// A soft light. The color has to have six hex digits.
+pub fn glow(pen: Pen, x: F64, y: F64, radius: F64, color: Str) {
+  light = pen.create_radial_gradient(x, y, 0, x, y, radius)
+  light.add_color_stop(0, color)
+  light.add_color_stop(1, "{color}00")
+  pen.fill_style = light
+  circle(pen, x, y, radius)
+  pen.fill()
+}

@@ -1,5 +1,6 @@
 // A canvas that shows a plain value, and is painted again only when that value changes.
 import browser
+import ./approach { Approach }
 import ./blueprint { Blueprint }
 import ./draw { Pen }
 import ./gauges { Gauges }
@@ -8,13 +9,14 @@ import ./tracking { Tracking }
 // Each canvas has twice as many pixels across as its drawing has units, for sharp screens.
 const sharpness = 2.0
 
-pub type Scene = blueprint(Blueprint) | gauges(Gauges) | tracking(Tracking)
+pub type Scene = blueprint(Blueprint) | gauges(Gauges) | tracking(Tracking) | approach(Approach)
 
 fn Scene.size(self) -> (F64, F64) {
   match self {
     :blueprint(_) => (blueprint.width, blueprint.height)
     :gauges(_) => (gauges.width, gauges.height)
     :tracking(_) => (tracking.width, tracking.height)
+    :approach(_) => (approach.width, approach.height)
   }
 }
 
@@ -27,6 +29,7 @@ fn Scene.paint(self, pen: Pen) {
     :blueprint(drawing) => drawing.paint(pen)
     :gauges(drawing) => drawing.paint(pen)
     :tracking(drawing) => drawing.paint(pen)
+    :approach(drawing) => drawing.paint(pen)
   }
 }
 

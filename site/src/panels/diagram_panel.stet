@@ -21,6 +21,7 @@ pub view DiagramPanel() {
       for id, y in blueprint.callout_heights(@hull) key id { <Callout id={id} y={y}/> }
     </div>
     <Tray/>
+    <DockButton/>
     if labeling.dragged is some(label) {
       <div
         class="tape dragged"
@@ -94,4 +95,19 @@ view Tray() {
       }
     </p>
   </div>
+}
+
+view DockButton() {
+  loose = @drawn.loose_labels().size
+
+  <button
+    class="primary big"
+    disabled={loose > 0}
+    on.click={
+      labeling.cancel()
+      game.launch()
+    }
+  >
+    if loose > 0 { "{loose.with_noun("label", "labels")} to go" } else { "Dock by this diagram" }
+  </button>
 }

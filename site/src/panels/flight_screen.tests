@@ -1,0 +1,36 @@
+import test_tabs { css, wait }
+import ../player { label_all, stick }
+
+with test_tabs
+
+test "the autopilot waits for the last label" {
+  tab = player.sit_down()
+  expect tab.is_disabled("9 labels to go")
+  for at, letter in player.answer.bytes { stick(tab, "{Char(letter)}", at + 1) }
+  expect tab.is_disabled("1 label to go")
+  stick(tab, "DEAD", 1)
+  expect tab.is_enabled("Dock by this diagram")
+}
+
+test "with a right diagram, each burn goes as planned and the capsule ends at the port" {
+  tab = player.sit_down()
+  label_all(tab, player.answer, 8)
+  tab.click("Dock by this diagram")
+  wait(4s)
+  expect tab.texts(css(".result")) == ["as planned", "as planned", "–", "–", "–", "–"]
+  expect not player.is_hull_at(tab, "#approach", 0.43, 0.49)
+  wait(14s)
+  expect tab.texts(css(".result")) == List.filled(6, "as planned")
+  expect tab.texts(css(".burns b")) == ["D H", "B E", "B D", "E H", "B C E", "A G"]
+  expect player.is_hull_at(tab, "#approach", 0.43, 0.49)
+}
+
+test "the autopilot fires a dead nozzle that the diagram says is working" {
+  tab = player.sit_down()
+  label_all(tab, player.answer, 1)
+  tab.click("Dock by this diagram")
+  tab.click("Skip to the end")
+  expect tab.texts(css(".burns li"))[4] == "Approach C F misfired"
+  tab.click("Watch again")
+  expect tab.texts(css(".burns li"))[4] == "Approach C F –"
+}
