@@ -24,3 +24,5 @@ pub fn ask_about(pair: Pair) { @mission.ask_about(pair) }
 pub fn fire(pair: Pair) { _ = @mission.fire(pair) }
 pub fn move_label(label: Label, to: NozzleId?) { @mission.move_label(label, to) }
 pub fn launch() { @mission.launch() }
+pub fn revise() { @mission.revise() }
+pub fn give_up() { @mission.give_up() }

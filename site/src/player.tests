@@ -51,3 +51,8 @@ pub fn label_all(tab: BrowserTab, letters: Str, dead: Int) {
   for at, letter in letters.bytes { stick(tab, "{Char(letter)}", at + 1) }
   stick(tab, "DEAD", dead)
 }
+
+pub fn dock(tab: BrowserTab) {
+  tab.click("Dock by this diagram")
+  tab.click("Skip to the end")
+}

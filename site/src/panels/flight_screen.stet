@@ -3,6 +3,7 @@ import ../art/approach { Approach }
 import ../art/picture { Picture }
 import ../rules/autopilot { Burn }
 import ../rules/flight { Flight, ticks_a_second }
+import ./debrief { Debrief }
 
 pub view FlightScreen(real: Flight, believed: Flight) {
   var seconds = 0.0
@@ -41,6 +42,7 @@ pub view FlightScreen(real: Flight, believed: Flight) {
       if @is_flying {
         <button class="ghost small" on.click={@seconds = F64.infinity()}>"Skip to the end"</button>
       } else {
+        <Debrief outcome={real.outcome}/>
         <button class="ghost small" on.click={@seconds = 0.0}>"Watch again"</button>
       }
     </section>

@@ -1,0 +1,54 @@
+import test_tabs { css }
+import ../player { dock, fire, label_all, stick }
+
+with test_tabs
+
+test "the verdict waits for the end of the flight" {
+  tab = player.sit_down()
+  label_all(tab, player.answer, 8)
+  tab.click("Dock by this diagram")
+  expect not tab.is_visible("Hard dock!")
+  tab.click("Skip to the end")
+  expect tab.is_visible("Hard dock!") and tab.count(css(".stars .earned")) == 3
+}
+
+test "asking ground control costs the third star" {
+  tab = player.sit_down()
+  fire(tab, "AB")
+  fire(tab, "AC")
+  tab.click("Explain A + C")
+  label_all(tab, player.answer, 8)
+  dock(tab)
+  expect tab.texts(css(".stars .earned")) == ["Docked", "Every label right on the first flight"]
+}
+
+test "swapping two nozzles that only ever fire together docks by luck" {
+  tab = player.sit_down()
+  label_all(tab, "AHECGBDF", 8)
+  dock(tab)
+  expect tab.is_visible("Docked, by luck") and tab.count(css(".stars .earned")) == 1
+  expect tab.texts(css(".answer .wrong")) == ["1 G not A", "5 A not G"]
+}
+
+test "after a miss, the diagram can be fixed, with no fuel given back" {
+  tab = player.sit_down()
+  fire(tab, "AF")
+  label_all(tab, player.answer, 1)
+  dock(tab)
+  expect tab.is_visible("Adrift") and tab.count(css(".answer")) == 0
+  tab.click("Fix the diagram")
+  expect tab.is_visible("Fuel: 14 units")
+  stick(tab, "DEAD", 8)
+  dock(tab)
+  expect tab.is_visible("Hard dock!") and tab.count(css(".stars .earned")) == 1
+}
+
+test "giving up shows the real wiring beside each mistake" {
+  tab = player.sit_down()
+  label_all(tab, "GEHCABDF", 8)
+  dock(tab)
+  tab.click("Give up and see the wiring")
+  expect tab.texts(css(".answer li"))
+    == ["1 G", "2 H not E", "3 E not H", "4 C", "5 A", "6 B", "7 D", "8 F dead"]
+  expect not tab.is_visible("Fix the diagram")
+}
