@@ -1,4 +1,5 @@
-// The mission that's being played.
+// The mission that's being played. It's kept in the browser, so a reload gives no fuel back.
+import storage
 import ./rules/deduction
 import ./rules/diagram { Label }
 import ./rules/flight { Flight }
@@ -7,7 +8,12 @@ import ./rules/mission { Mission }
 import ./rules/shipyard { Serial }
 import ./rules/wiring { Pair }
 
-pub var mission = Mission(Serial { model: :trainer, number: 11 })
+// In this capsule, the pairs that a newcomer is likely to try first each have just one explanation.
+const first_serial = Serial { model: :trainer, number: 11 }
+
+live saved = storage.slot("mission", Mission(first_serial))
+
+pub live mission = @saved.value
 
 // How many wirings fit the readings so far.
 pub live suspects = deduction.count_wirings(@mission.hull(), @mission.readings)
@@ -20,9 +26,9 @@ fn both_flights() -> (Flight, Flight)? {
   (try @mission.flight(), try @mission.rehearsal())
 }
 
-pub fn ask_about(pair: Pair) { @mission.ask_about(pair) }
-pub fn fire(pair: Pair) { _ = @mission.fire(pair) }
-pub fn move_label(label: Label, to: NozzleId?) { @mission.move_label(label, to) }
-pub fn launch() { @mission.launch() }
-pub fn revise() { @mission.revise() }
-pub fn give_up() { @mission.give_up() }
+pub fn fire(pair: Pair) { _ = @saved.change(it => it.fire(pair)) }
+pub fn ask_about(pair: Pair) { @saved.change(it => it.ask_about(pair)) }
+pub fn move_label(label: Label, to: NozzleId?) { @saved.change(it => it.move_label(label, to)) }
+pub fn launch() { @saved.change(it => it.launch()) }
+pub fn revise() { @saved.change(it => it.revise()) }
+pub fn give_up() { @saved.change(it => it.give_up()) }

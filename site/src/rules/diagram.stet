@@ -1,4 +1,5 @@
 // The player's diagram: where they've stuck each label so far.
+import json { Json }
 import ./effect { Effect }
 import ./hull { Hull, NozzleId, nozzle_count }
 import ./wiring { Pair, Switch, Wiring }
@@ -19,6 +20,8 @@ pub type Diagram { places: List<NozzleId?>, pub readonly dead: NozzleId? }
   claim every later in 0..nozzle_count {
     every earlier in 0..later { @places[later] is none or @places[earlier] != @places[later] }
   }
+
+pub Diagram is Json
 
 pub fn Diagram.new() -> Diagram {
   Diagram { places: List<NozzleId?>.filled(nozzle_count, none), dead: none }

@@ -1,4 +1,5 @@
 // A capsule's eight nozzles, which the player can see.
+import json { Json }
 import ./nozzle { Mount, Nozzle }
 import ./effect { Effect }
 
@@ -10,7 +11,11 @@ pub type NozzleId = Int where 0 <= it < nozzle_count
 pub type Hull { pub readonly nozzles: List<Nozzle> }
   claim @nozzles.size == nozzle_count
   // No two nozzles have the same effect on the instruments.
-  claim @nozzles.all_distinct(nozzle => nozzle.effect())
+  claim every later in 0..nozzle_count {
+    every earlier in 0..later { @nozzles[earlier].effect() != @nozzles[later].effect() }
+  }
+
+pub Hull is Json
 
 // This is none unless there are eight nozzles with eight different effects.
 pub fn Hull.from_nozzles(nozzles: [Nozzle]) -> Hull? {

@@ -1,4 +1,5 @@
 // One game, from a full tank to the docking. Only this file sees the real wiring until it's flown.
+import json { Json }
 import ./autopilot { Burn }
 import ./capsule { Capsule, Reading }
 import ./diagram { Diagram, Label }
@@ -32,9 +33,12 @@ pub type Mission {
   // The instruments never lie.
   claim every reading in @readings { reading == @capsule.fire(reading.pair) }
   // No fuel is spent on a pair that has been fired already.
+  // allow(slow-guard): the tank holds at most eight tests.
   claim every later in 0..@readings.size {
     every earlier in 0..later { @readings[earlier].pair != @readings[later].pair }
   }
+
+pub Mission is Json
 
 pub fn Mission.new(serial: Serial) -> Mission {
   Mission { serial, capsule: shipyard.build(serial), fuel: serial.model.tank }

@@ -1,4 +1,5 @@
 // Which switch goes to which nozzle. A capsule's secret and a finished diagram are both wirings.
+import json { Json }
 import ./hull { NozzleId, nozzle_count }
 
 pub table Switch | letter: Str {
@@ -28,7 +29,11 @@ pub fn Pair.has(self, switch: Switch) -> Bool { @first == switch or @second == s
 pub type Wiring { pub readonly nozzles: List<NozzleId>, pub readonly dead: NozzleId }
   // Each switch controls exactly one nozzle, and no two switches share one.
   claim @nozzles.size == nozzle_count
-  claim @nozzles.all_distinct(nozzle => nozzle)
+  claim every later in 0..nozzle_count {
+    every earlier in 0..later { @nozzles[earlier] != @nozzles[later] }
+  }
+
+pub Wiring is Json
 
 // This is none unless every switch has a nozzle of its own.
 pub fn Wiring.from_nozzles(nozzles: [NozzleId], dead: NozzleId) -> Wiring? {

@@ -1,0 +1,36 @@
+import test_tabs { css }
+import ./player
+
+with test_tabs
+
+test "a reload keeps the log, the fuel and the diagram" {
+  tab = player.sit_down()
+  player.fire(tab, "CD")
+  player.stick(tab, "H", 3)
+  tab.reload()
+  expect tab.texts(css(".log tbody tr")) == ["C + D −1 +1 +4 –"]
+  expect tab.is_visible("Fuel: 14 units") and player.labels_on(tab, 3) == ["H"]
+}
+
+test "two tabs draw on one tank, and don't both pay for a pair" {
+  (one, other) = (player.sit_down(), player.sit_down())
+  other.click("Switch A")
+  other.click("Switch B")
+  player.fire(one, "AB")
+  other.click("Replay A + B (free)")
+  player.fire(other, "AC")
+  expect one.is_visible("Fuel: 12 units") and other.is_visible("Fuel: 12 units")
+}
+
+test "a saved mission that breaks a rule is set aside" {
+  tab = player.sit_down()
+  player.fire(tab, "CD")
+  text = tab.stored(:local, "mission") else panic("nothing was saved")
+  forgeries = [(`"fuel":14`, `"fuel":12`), ("[4,5,3,", "[4,4,3,"), ("nose_ahead", "nose_out")]
+  for (honest, forged) in forgeries {
+    expect text.contains(honest)
+    tab.store(:local, "mission", text.replace(honest, forged))
+    tab.reload()
+    expect tab.is_visible("Fuel: 16 units")
+  }
+}
