@@ -33,8 +33,26 @@ canvas {
   background: none;
 }
 
+dialog {
+  border: 1px solid var(--edge);
+  background: #161e2b;
+}
+
+.masthead {
+  display: flex;
+  flex-wrap: wrap;
+  align-items: center;
+  gap: 4px;
+}
+
+.serial {
+  margin: 0 auto 0 0;
+  color: var(--amber);
+  font: 600 0.9rem/1.3 var(--mono);
+}
+
 .masthead h1 {
-  margin: 0;
+  margin: 0 14px 0 0;
   font: 700 1.3rem/1.3 var(--mono);
   letter-spacing: 0.06em;
   text-transform: uppercase;

@@ -17,6 +17,11 @@ pub live shown: Reading? = game.mission.readings.first_where(reading => @replaye
 // How far the shown test has played.
 pub var seconds = test_seconds
 
+pub fn reset() {
+  @armed.clear()
+  @replayed = none
+}
+
 // A third switch knocks down the one that has been up longest.
 pub fn flip(switch: Switch) {
   if @armed.has(switch) {

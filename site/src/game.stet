@@ -1,17 +1,24 @@
 // The mission that's being played. It's kept in the browser, so a reload gives no fuel back.
+import json { Json }
 import storage
 import ./rules/deduction
 import ./rules/diagram { Label }
 import ./rules/flight { Flight }
 import ./rules/hull { NozzleId }
 import ./rules/mission { Mission }
-import ./rules/shipyard { Serial }
+import ./rules/shipyard { Model, Serial }
 import ./rules/wiring { Pair }
 
 // In this capsule, the pairs that a newcomer is likely to try first each have just one explanation.
 const first_serial = Serial { model: :trainer, number: 11 }
 
 live saved = storage.slot("mission", Mission(first_serial))
+
+// The most stars that each model has earned, by its name.
+data Records { stars: Map<Text, Int> = Map() }
+Records is Json
+
+live records = storage.slot("records", Records {})
 
 pub live mission = @saved.value
 
@@ -26,9 +33,17 @@ fn both_flights() -> (Flight, Flight)? {
   (try @mission.flight(), try @mission.rehearsal())
 }
 
+pub fn best_stars(model: Model) -> Int { @records.value.stars.get(model.name) else 0 }
+
+pub fn start(serial: Serial) { @saved.set(Mission(serial)) }
 pub fn fire(pair: Pair) { _ = @saved.change(it => it.fire(pair)) }
 pub fn ask_about(pair: Pair) { @saved.change(it => it.ask_about(pair)) }
 pub fn move_label(label: Label, to: NozzleId?) { @saved.change(it => it.move_label(label, to)) }
-pub fn launch() { @saved.change(it => it.launch()) }
 pub fn revise() { @saved.change(it => it.revise()) }
 pub fn give_up() { @saved.change(it => it.give_up()) }
+
+pub fn launch() {
+  @saved.change(it => it.launch())
+  (model, stars) = (@mission.serial.model, @mission.stars())
+  @records.change(it => it.stars[model.name] = max(stars, it.stars.get(model.name) else 0))
+}

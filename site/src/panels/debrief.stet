@@ -1,6 +1,7 @@
 // How the flight ended, and what the player can do next.
 import icons { Icon }
 import ../game
+import ../hangar
 import ../rules/flight { Outcome }
 import ../rules/hull { NozzleId, nozzle_count }
 import ../rules/wiring { Wiring }
@@ -30,6 +31,7 @@ pub view Debrief(outcome: Outcome) {
       <ol class="answer">
         for nozzle in 0..nozzle_count { <Answer answer={answer} nozzle={nozzle}/> }
       </ol>
+      <button class="primary big" on.click={hangar.open()}>"Next capsule"</button>
     } else {
       <button class="primary big" on.click={game.revise()}>"Fix the diagram"</button>
       <button on.click={game.give_up()}>"Give up and see the wiring"</button>

@@ -133,6 +133,11 @@ pub fn Mission.give_up(edit self) {
 
 pub fn Mission.is_over(self) -> Bool { @stage is :docked | :given_up }
 
+// Whether there's work that a new mission would throw away.
+pub fn Mission.is_under_way(self) -> Bool {
+  not @is_over() and (not @readings.is_empty() or @diagram != Diagram())
+}
+
 pub fn Mission.answer(self) -> Wiring? {
   if @is_over() { @capsule.wiring } else { none }
 }

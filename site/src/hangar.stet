@@ -1,0 +1,57 @@
+// Getting a new capsule, from the hangar or from a friend's link.
+import browser
+import router
+import widgets/dialog
+import widgets/toasts
+import ./bench
+import ./game
+import ./labeling
+import ./rules/shipyard { Model, Serial, highest_number }
+
+pub var is_open = false
+
+pub fn open() { @is_open = true }
+pub fn close() { @is_open = false }
+
+pub fn choose(model: Model) {
+  board(Serial { model, number: 1 + Random.below(highest_number) })
+}
+
+fn board(serial: Serial) {
+  game.start(serial)
+  bench.reset()
+  labeling.cancel()
+  close()
+}
+
+task follow_link {
+  slug = router.query("capsule") else return
+
+  // The address is cleared, so that a later reload doesn't offer this capsule again.
+  router.replace("/")
+  serial = Serial.from_slug(slug) else {
+    toasts.show("That link doesn’t name a capsule.", kind: :warning)
+    return
+  }
+
+  if serial == game.mission.serial { return }
+  if game.mission.is_under_way() {
+    detail = "You’ll lose your work on {game.mission.serial.title()}."
+    if not await dialog.confirm("Board {serial.title()}?", detail: detail, accept: "Board") {
+      return
+    }
+  }
+
+  board(serial)
+}
+
+pub action share() {
+  skip if running
+
+  link = "{window.location.origin}/?capsule={game.mission.serial.slug()}"
+  if await Clipboard.write(link) {
+    toasts.show("Link copied. It gives a friend this same puzzle.", kind: :success)
+  } else {
+    toasts.show("Copy this link: {link}", duration: 0s)
+  }
+}

@@ -1,0 +1,53 @@
+import test_tabs { css, open_tab }
+import ./player
+
+with test_tabs
+
+test "a new capsule starts afresh, after a warning" {
+  tab = player.sit_down()
+  player.fire(tab, "AB")
+  player.stick(tab, "A", 1)
+  tab.click("Switch C")
+  tab.click("Label B")
+  tab.click("New capsule")
+  expect tab.is_visible("You’ll lose your work on Trainer 11.")
+  tab.click(css("#model-freighter"))
+  expect tab.has_text(css(".serial"), "Freighter") and tab.is_visible("7 tests left")
+  expect tab.is_visible("No tests yet.") and tab.count(css("main [aria-pressed=true]")) == 0
+  expect player.loose_labels(tab) == "A B C D E F G H DEAD"
+}
+
+test "the hangar remembers the best result for each model" {
+  tab = player.sit_down()
+  player.label_all(tab, player.answer, 8)
+  player.dock(tab)
+  tab.click("Next capsule")
+  expect tab.name_of(css("#model-trainer .best")) == "Best: 3 of 3 stars"
+  expect tab.name_of(css("#model-derelict .best")) == "Best: 0 of 3 stars"
+}
+
+test "a link gives its capsule, and Share gives the link back" {
+  tab = open_tab("/?capsule=derelict-42")
+  expect tab.texts(css(".serial")) == ["Derelict 42"] and tab.address() == "/"
+  expect tab.count(css(".callout")) == 8 and tab.count(css(".callout .figures")) == 0
+  tab.click("Share")
+  expect (tab.copied() else "").ends_with("/?capsule=derelict-42")
+}
+
+test "a link asks before it replaces work, and never refills the same capsule" {
+  tab = player.sit_down()
+  player.fire(tab, "AB")
+  tab.visit("/?capsule=trainer-11")
+  expect tab.is_visible("Fuel: 14 units")
+  tab.visit("/?capsule=prototype-5")
+  tab.click("Cancel")
+  expect tab.is_visible("Trainer 11") and tab.is_visible("Fuel: 14 units")
+  tab.visit("/?capsule=prototype-5")
+  tab.click("Board")
+  expect tab.is_visible("Prototype 5") and tab.is_visible("Fuel: 12 units")
+}
+
+test "a damaged link says so" {
+  tab = open_tab("/?capsule=tug-1")
+  expect tab.is_visible("That link doesn’t name a capsule.") and tab.is_visible("Trainer 11")
+}
