@@ -4,14 +4,18 @@ import widgets/dialog
 import widgets/toasts
 import ./game
 import ./hangar
+import ./keys
 import ./panels/diagram_panel { DiagramPanel }
 import ./panels/flight_screen { FlightScreen }
 import ./panels/hangar_dialog { HangarDialog }
+import ./panels/help { Help }
 import ./panels/log_panel { LogPanel }
 import ./panels/test_panel { TestPanel }
 
+var shows_help = false
+
 view Page() {
-  <div class="cockpit dark">
+  <div class="cockpit dark" on.keydown={keys.press(event)}>
     <Masthead/>
     if game.flights is some((real, believed)) {
       <FlightScreen real={real} believed={believed}/>
@@ -23,6 +27,7 @@ view Page() {
       </main>
     }
     if hangar.is_open { <HangarDialog/> }
+    if @shows_help { <Help on.close={@shows_help = false}/> }
     <dialog.ConfirmDialog/>
     <toasts.ToastList/>
   </div>
@@ -32,6 +37,9 @@ view Masthead() {
   <header class="masthead">
     <h1>"Eight Unlabeled Thrusters"</h1>
     <p class="serial">{game.mission.serial.title()}</p>
+    <button class="ghost" aria-label="How to play" on.click={@shows_help = true}>
+      <Icon name={icons.book_open}/><span class="wide-only">"How to play"</span>
+    </button>
     <button class="ghost" aria-label="Share" on.click={hangar.share()}>
       <Icon name={icons.link}/><span class="wide-only">"Share"</span>
     </button>

@@ -1,0 +1,21 @@
+import test_tabs { css }
+import ./player
+
+with test_tabs
+
+test "letters flip switches, unless a nozzle is waiting for its label" {
+  tab = player.sit_down()
+  for key in ["c", "t", "d", "t", "t", "3", "e", "8", "x", "1", "escape", "g"] { tab.press(key) }
+  expect tab.texts(css(".log tbody tr")) == ["C + D −1 +1 +4 –"]
+  expect player.labels_on(tab, 3) == ["E"] and player.labels_on(tab, 8) == ["DEAD"]
+  expect tab.texts(css("main .toggle[aria-pressed=true]")) == ["G"]
+}
+
+test "the help adds up its example, and keys spend no fuel behind it" {
+  tab = player.sit_down()
+  tab.click("How to play")
+  expect tab.texts(css(".sum dd")) == ["+1 0 +3", "0 +1 +1", "+1 +1 +4"]
+  for key in ["a", "b", "t"] { tab.press(key) }
+  tab.click("Roger")
+  expect tab.is_visible("Fuel: 16 units")
+}
