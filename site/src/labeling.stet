@@ -39,6 +39,14 @@ pub fn press_label(label: Label) {
   }
 }
 
+// Sticks each loose label on at random, for a player who's stuck or who wants to see a crash.
+pub fn guess_the_rest() {
+  for label in game.mission.diagram.loose_labels() {
+    free = game.mission.diagram.room_for(label)
+    move(label, free[Random.below(free.size)])
+  }
+}
+
 live drag =
   dragging.drag<Label>(on.lift: @choice = :label(value), on.drop: drop(), on.cancel: cancel())
 

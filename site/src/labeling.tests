@@ -56,3 +56,12 @@ test "a drag that's interrupted leaves the label where it was" {
   tab.cancel_touch()
   expect tab.count(css(".dragged")) == 0 and labels_on(tab, 4) == ["G"]
 }
+
+test "guessing the rest finishes the diagram, and moves nothing that was placed" {
+  tab = player.sit_down()
+  stick(tab, "G", 4)
+  stick(tab, "B", 1)
+  tab.click("Or guess the rest")
+  expect tab.is_enabled("Dock by this diagram")
+  expect labels_on(tab, 4).has("G") and labels_on(tab, 1).has("B")
+}

@@ -91,7 +91,8 @@ view Tray() {
       } else if @drawn.loose_labels().is_empty() {
         "Every label is on. You can still move them."
       } else {
-        "Drag each label to its nozzle, or press one and then the other."
+        "Drag a label to its nozzle, or press each in turn. "
+        <button class="link" on.click={labeling.guess_the_rest()}>"Or guess the rest"</button>
       }
     </p>
   </div>

@@ -1,7 +1,7 @@
 // The player's diagram: where they've stuck each label so far.
 import json { Json }
 import ./effect { Effect }
-import ./hull { Hull, NozzleId, nozzle_count }
+import ./hull { Hull, NozzleId, all_nozzles, nozzle_count }
 import ./wiring { Pair, Switch, Wiring }
 
 // There's a label for each switch, and a tag for the dead nozzle, which goes beside its letter.
@@ -40,6 +40,11 @@ pub fn Diagram.switch_at(self, nozzle: NozzleId) -> Switch? {
 
 pub fn Diagram.loose_labels(self) -> List<Label> {
   labels.filter(label => @place_of(label) is none)
+}
+
+// The nozzles where a label could go without moving another.
+pub fn Diagram.room_for(self, label: Label) -> List<NozzleId> {
+  all_nozzles.filter(nozzle => label == :dead or @switch_at(nozzle) is none)
 }
 
 // Puts a label on a nozzle, or takes it off. A letter that's in the way trades places with it.

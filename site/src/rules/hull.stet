@@ -8,6 +8,8 @@ pub const nozzle_count = 8
 // A nozzle's place in its hull's list. The page numbers them from 1.
 pub type NozzleId = Int where 0 <= it < nozzle_count
 
+pub const all_nozzles: List<NozzleId> = [0, 1, 2, 3, 4, 5, 6, 7]
+
 pub type Hull { pub readonly nozzles: List<Nozzle> }
   claim @nozzles.size == nozzle_count
   // No two nozzles have the same effect on the instruments.

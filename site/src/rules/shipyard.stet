@@ -3,7 +3,7 @@ import random { Rng }
 import ./autopilot
 import ./capsule { Capsule }
 import ./effect { Effect }
-import ./hull { Hull, NozzleId, nozzle_count }
+import ./hull { Hull, NozzleId, all_nozzles, nozzle_count }
 import ./nozzle { Mount, Nozzle, Side }
 import ./wiring { Wiring }
 
@@ -31,12 +31,10 @@ pub fn Serial.from_slug(slug: Str) -> Serial? {
   Serial { model: try Model.from_name(name), number: try Number.of(try digits.to_int()) }
 }
 
-const in_order: List<NozzleId> = [0, 1, 2, 3, 4, 5, 6, 7]
-
 pub fn build(serial: Serial) -> Capsule {
   var rng = random.stream(serial.number, Int(serial.model))
   hull = design_hull(serial.model.layout, edit rng)
-  var nozzles = copy in_order
+  var nozzles = copy all_nozzles
   rng.shuffle(edit nozzles)
   wire(hull, nozzles, rng.below(nozzle_count))
 }
@@ -89,5 +87,5 @@ fn is_fair(hull: Hull) -> Bool {
 
 // The autopilot has to have a plan whichever nozzle the player marks as dead.
 fn is_steerable(hull: Hull) -> Bool {
-  in_order.all(dead => autopilot.plan(wire(hull, in_order, dead)) is not none)
+  all_nozzles.all(dead => autopilot.plan(wire(hull, all_nozzles, dead)) is not none)
 }
