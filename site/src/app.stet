@@ -11,6 +11,7 @@ import ./panels/hangar_dialog { HangarDialog }
 import ./panels/help { Help }
 import ./panels/log_panel { LogPanel }
 import ./panels/test_panel { TestPanel }
+import ./sound
 
 var shows_help = false
 
@@ -37,6 +38,13 @@ view Masthead() {
   <header class="masthead">
     <h1>"Eight Unlabeled Thrusters"</h1>
     <p class="serial">{game.mission.serial.title()}</p>
+    <button
+      class="ghost icon"
+      aria-label={if sound.is_on { "Mute" } else { "Unmute" }}
+      on.click={sound.toggle()}
+    >
+      <Icon name={if sound.is_on { icons.volume_2 } else { icons.volume_x }}/>
+    </button>
     <button class="ghost" aria-label="How to play" on.click={@shows_help = true}>
       <Icon name={icons.book_open}/><span class="wide-only">"How to play"</span>
     </button>

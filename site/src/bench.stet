@@ -2,6 +2,7 @@
 import ./game
 import ./rules/capsule { Reading }
 import ./rules/wiring { Pair, Switch }
+import ./sound
 
 const test_seconds = 2.4
 
@@ -24,6 +25,7 @@ pub fn reset() {
 
 // A third switch knocks down the one that has been up longest.
 pub fn flip(switch: Switch) {
+  sound.click()
   if @armed.has(switch) {
     @armed.retain(other => other != switch)
   } else {
@@ -43,6 +45,7 @@ pub fn fire() {
 pub action play(pair: Pair) {
   restart if running
 
+  sound.hiss(0.7)
   @replayed = pair
   @seconds = 0.0
   began = await Window.next_frame()

@@ -3,12 +3,30 @@ import ../art/approach { Approach }
 import ../art/picture { Picture }
 import ../rules/autopilot { Burn }
 import ../rules/flight { Flight, ticks_a_second }
+import ../sound
 import ./debrief { Debrief }
 
 pub view FlightScreen(real: Flight, believed: Flight) {
   var seconds = 0.0
   live tick = (@seconds * F64(ticks_a_second)).to_int_clamped(0, real.end())
   live is_flying = @tick < real.end()
+  live burning = real.burning_at(@tick)
+
+  task sound_burns {
+    restart on @burning
+
+    if @burning is not none { sound.hiss(1.4) }
+  }
+
+  task sound_contact {
+    run while @tick >= real.cutoff()
+
+    match real.outcome {
+      :docked => sound.fanfare()
+      :crashed(_, _) => sound.crunch()
+      :adrift => return
+    }
+  }
 
   task play {
     run while @is_flying

@@ -94,7 +94,7 @@ pub fn Flight.end(self) -> Int { @path.size - 1 }
 pub fn Flight.body_at(self, tick: Int) -> Body { @path[min(tick, @end())] }
 
 // A crash shuts the autopilot off.
-fn Flight.cutoff(self) -> Int {
+pub fn Flight.cutoff(self) -> Int {
   if @outcome is :crashed(tick, _) { tick } else { @end() }
 }
 
