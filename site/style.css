@@ -9,7 +9,7 @@
   --green: #8cf0a0;
   --dim: #9aa8bd;
   --well: #0a0e16;
-  --edge: #2a3446;
+  --seam: #2a3446;
 }
 
 body {
@@ -27,14 +27,16 @@ canvas {
 .cockpit {
   display: grid;
   gap: 14px;
-  max-width: 1440px;
+
+  /* The panels grow taller as they grow wider, and should fit the window. */
+  max-width: clamp(1080px, 172dvh, 1600px);
   margin: auto;
   padding: 16px 20px;
   background: none;
 }
 
 dialog {
-  border: 1px solid var(--edge);
+  border: 1px solid var(--seam);
   background: #161e2b;
 }
 
@@ -76,7 +78,7 @@ dialog {
   flex-direction: column;
   gap: 10px;
   padding: 12px 14px 14px;
-  border: 1px solid var(--edge);
+  border: 1px solid var(--seam);
   border-radius: 14px;
   background: linear-gradient(#1a2231, #131a26);
   box-shadow: inset 0 1px #ffffff12, 0 10px 30px #0006;
@@ -97,8 +99,11 @@ dialog {
 
   figcaption {
     position: absolute;
-    inset: 8px 10px auto;
-    margin: 0;
+    inset: 6px auto auto 6px;
+    margin: 0 6px 0 0;
+    padding: 2px 6px;
+    border-radius: 4px;
+    background: #02030acc;
     color: #c5d0e0;
     font: 600 0.75rem/1.4 var(--mono);
   }
@@ -139,4 +144,24 @@ button.big {
 
   svg { width: 0.9em; height: 0.9em; stroke-width: 3 }
   &.zero { color: var(--dim) }
+}
+
+/* On a tablet, the diagram stays in view beside the other two panels. */
+@media (width < 1080px) {
+  .workbench { grid-template-columns: minmax(0, 37fr) minmax(0, 52fr) }
+  .workbench .diagram { grid-area: 1 / 2 / 3 / 3; position: sticky; top: 14px; align-self: start }
+}
+
+@media (width < 900px) {
+  .masthead h1 {
+    width: 100%;
+    font-size: 1.15rem;
+  }
+}
+
+@media (width < 740px) {
+  .cockpit { padding: 12px 8px }
+  .panel { padding-inline: 10px }
+  .workbench { grid-template-columns: minmax(0, 1fr) }
+  .workbench .diagram { grid-area: auto; position: static }
 }

@@ -15,7 +15,7 @@
   border: 1px solid #d7e9ff88;
   border-radius: 1.5cqw;
   background: #0a2549;
-  font-size: 3.2cqw;
+  font-size: max(3.2cqw, 12.5px);
 
   &.left { left: 1cqw }
   &.right { right: 1cqw }

@@ -12,6 +12,9 @@ pub view FlightScreen(real: Flight, believed: Flight) {
   live is_flying = @tick < real.end()
   live burning = real.burning_at(@tick)
 
+  // On a phone, the button that starts the flight is far down the page.
+  task come_into_view { Window.scroll_into_view("approach") }
+
   task sound_burns {
     restart on @burning
 
@@ -48,7 +51,7 @@ pub view FlightScreen(real: Flight, believed: Flight) {
         label="The capsule’s flight toward the station"
         id="approach"
       />
-      <figcaption>"The green outline is where the autopilot thinks it is."</figcaption>
+      <figcaption>"In green: where the autopilot thinks it is"</figcaption>
     </figure>
     <section class="panel" aria-label="Autopilot" tabindex="-1">
       <h2>"Autopilot"</h2>
@@ -58,7 +61,8 @@ pub view FlightScreen(real: Flight, believed: Flight) {
         }
       </ol>
       if @is_flying {
-        <button class="ghost small" on.click={@seconds = F64.infinity()}>"Skip to the end"</button>
+        <p class="muted">"Hands off. It has no sensors, and is flying by your diagram alone."</p>
+        <button on.click={@seconds = F64.infinity()}>"Skip to the end"</button>
       } else {
         <Debrief outcome={real.outcome}/>
         <button class="ghost small" on.click={@seconds = 0.0}>"Watch again"</button>

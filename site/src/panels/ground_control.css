@@ -4,12 +4,14 @@
   align-items: center;
   align-content: start;
   gap: 6px 8px;
-  min-height: 12.5rem;
   padding: 10px 12px 12px;
   border-radius: 8px;
   background: var(--well);
   font-size: 0.9rem;
   line-height: 1.4;
+
+  /* This keeps the log below from jumping as the advice changes. */
+  @media (width >= 1080px) { min-height: 12.5rem }
 }
 
 h3 {

@@ -8,7 +8,8 @@
   grid-template-columns: 1fr auto;
   gap: 2px 12px;
   padding: 12px 14px;
-  border: 1px solid var(--edge);
+  border: 1px solid var(--seam);
+  border-radius: 8px;
   background: var(--well);
   text-align: left;
 

@@ -14,3 +14,5 @@
 
   dd { margin: 0 }
 }
+
+p:first-of-type { color: inherit }

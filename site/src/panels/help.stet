@@ -15,7 +15,7 @@ pub view Help(on.close) {
       "Each of the eight switches fires one nozzle, and one nozzle is dead. Work out which is which, and the autopilot will dock by your diagram, mistakes and all."
     </p>
     <p>
-      "A nozzle pushes the capsule away from where it points, and spins it too. You fire two at once, so the dials show their sum. On the Trainer:"
+      "A nozzle pushes the capsule away from where it points, and spins it by its lever arm: the squares between its line and the center. A slanted nozzle acts as two straight ones. You fire two at once, so the dials show their sum. On the Trainer:"
     </p>
     <dl class="sum">
       <Term name="Nozzle 2" shown={one}/>

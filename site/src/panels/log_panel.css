@@ -11,12 +11,12 @@
   height: 34px;
   vertical-align: middle;
   padding: 0 4px;
-  border-color: var(--edge);
+  border-color: var(--seam);
   background: none;
   text-align: center;
 }
 
-.log :global(tr) { border-color: var(--edge) }
+.log :global(tr) { border-color: var(--seam) }
 .log :global(tr):has([aria-pressed="true"]) { background: #ffc15e1a }
 
 .pair {

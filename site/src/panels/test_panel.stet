@@ -31,7 +31,7 @@ view Camera() {
       if bench.shown is some(reading) {
         "Drift after {reading.pair.name()}"
       } else {
-        "Holding still"
+        "The labels have floated off. Which switch fires which nozzle?"
       }
     </figcaption>
   </figure>

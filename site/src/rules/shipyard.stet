@@ -13,7 +13,7 @@ pub table Model | title: Str  | layout: Layout | tank: Int | has_figures: Bool |
   trainer       | "Trainer"   | :symmetric     | 16        | true              | "A textbook layout, and fuel for eight tests"
   freighter     | "Freighter" | :lopsided      | 14        | true              | "Lopsided, with fuel for seven tests"
   prototype     | "Prototype" | :canted        | 12        | true              | "Slanted nozzles, and fuel for six tests"
-  derelict      | "Derelict"  | :canted        | 12        | false             | "Six tests, and the diagram's figures have faded"
+  derelict      | "Derelict"  | :canted        | 12        | false             | "Six tests, and the diagram’s figures have faded"
 }
 
 pub const highest_number = 9999
