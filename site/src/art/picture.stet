@@ -1,13 +1,9 @@
-// A canvas that shows a plain value, and is painted again only when that value changes.
+// A canvas that shows a plain value, and is painted again only when that or its size changes.
 import browser
 import ./approach { Approach }
 import ./blueprint { Blueprint }
-import ./draw { Pen }
 import ./gauges { Gauges }
 import ./tracking { Tracking }
-
-// Each canvas has twice as many pixels across as its drawing has units, for sharp screens.
-const sharpness = 2.0
 
 pub type Scene = blueprint(Blueprint) | gauges(Gauges) | tracking(Tracking) | approach(Approach)
 
@@ -20,9 +16,19 @@ fn Scene.size(self) -> (F64, F64) {
   }
 }
 
-fn Scene.paint(self, pen: Pen) {
+// A drawing has its own units, and the canvas gets a pixel for each of the screen's.
+fn Scene.paint(self, canvas: HTMLCanvasElement) {
+  pen = canvas.get_context("2d") else return
   (width, height) = @size()
-  pen.set_transform(sharpness, 0, 0, sharpness, 0, 0)
+  scale = F64(canvas.client_width) * window.device_pixel_ratio / width
+  across = (width * scale).round().to_int_clamped()
+  down = (height * scale).round().to_int_clamped()
+  if canvas.width != across or canvas.height != down {
+    canvas.width = across
+    canvas.height = down
+  }
+
+  pen.set_transform(scale, 0, 0, scale, 0, 0)
   pen.clear_rect(0, 0, width, height)
   pen.line_join = :round
   match self {
@@ -34,21 +40,26 @@ fn Scene.paint(self, pen: Pen) {
 }
 
 pub view Picture(scene: Scene, label: Str, ...canvas) {
-  var pen: Pen? = none
+  var surface: HTMLCanvasElement? = none
+  var shown_width = 0
+
+  fn watch(element: HTMLCanvasElement) {
+    @surface = element
+    ResizeObserver(_ => @shown_width = element.client_width).observe(element)
+  }
 
   task repaint {
-    run while @pen is not none
-    restart on scene
+    run while @surface is not none
+    restart on scene, @shown_width
 
-    if @pen is some(pen) { scene.paint(pen) }
+    if @surface is some(surface) { scene.paint(surface) }
   }
 
   <canvas
-    width={scene.size().0 * sharpness}
-    height={scene.size().1 * sharpness}
+    style.aspect-ratio="{scene.size().0} / {scene.size().1}"
     role="img"
     aria-label={label}
-    on.mount={@pen = element.get_context("2d")}
+    on.mount={watch(element)}
     ...
   ></canvas>
 }
