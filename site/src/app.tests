@@ -1,5 +1,6 @@
-import test_tabs { css, open_tab }
+import test_tabs { BrowserTab, TestColor, css, open_tab }
 import ./player
+import ./rules/shipyard
 
 with test_tabs
 
@@ -27,4 +28,26 @@ test "both screens fit a phone, and the flight begins in view" {
   tab.click("Dock by this diagram")
   expect tab.bounding_box(css("#approach")).y > -1.0
   expect not tab.overflows_horizontally(css("html"))
+}
+
+// The center of mass is at (260, 235) in the drawing, and a square is 42 across.
+fn ink_at(tab: BrowserTab, right: F64, ahead: F64) -> TestColor {
+  player.color_at(tab, "#blueprint", (260.0 + 42.0 * right) / 520.0, (235.0 - 42.0 * ahead) / 470.0)
+}
+
+test "the blueprint draws a nozzle where its description puts it, and in red once it's tagged" {
+  tab = open_tab("/?capsule=derelict-42")
+  second = shipyard.build(shipyard.Serial { model: :derelict, number: 42 }).hull.nozzles[1]
+  expect second.in_words()
+    == "On the shoulder, 2 left and 1 ahead of center, pointing left and ahead"
+  expect ink_at(tab, -2.35, 1.35) == TestColor { r: 215, g: 233, b: 255, a: 255 }
+  expect ink_at(tab, 2.35, 1.35).r < 60 and ink_at(tab, -2.35, 0.65).r < 60
+  player.stick(tab, "DEAD", 2)
+  expect ink_at(tab, -2.35, 1.35) == TestColor { r: 255, g: 107, b: 94, a: 255 }
+}
+
+test "random play never panics" {
+  set_time_limit(120s)
+  tab = player.sit_down()
+  tab.run_random_steps(80)
 }

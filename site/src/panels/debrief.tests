@@ -52,3 +52,10 @@ test "giving up shows the real wiring beside each mistake" {
     == ["1 G", "2 H not E", "3 E not H", "4 C", "5 A", "6 B", "7 D", "8 F dead"]
   expect not tab.is_visible("Fix the diagram")
 }
+
+test "swapping a brake with the dead nozzle hits the station" {
+  tab = player.sit_down()
+  label_all(tab, "GHECFBDA", 8)
+  dock(tab)
+  expect tab.is_visible("That was the station") and tab.count(css(".stars")) == 0
+}

@@ -19,7 +19,12 @@ test "with a right diagram, each burn goes as planned and the capsule ends at th
   wait(4s)
   expect tab.texts(css(".result")) == ["as planned", "as planned", "–", "–", "–", "–"]
   expect not player.is_hull_at(tab, "#approach", 0.43, 0.49)
-  wait(14s)
+
+  // In the approach, nozzle 4 has a jet, and the dead nozzle beside it has none.
+  wait(6s)
+  expect player.color_at(tab, "#approach", 0.15, 0.482).b > 150
+  expect player.color_at(tab, "#approach", 0.15, 0.518).b < 80
+  wait(8s)
   expect tab.texts(css(".result")) == List.filled(6, "as planned")
   expect tab.texts(css(".burns b")) == ["D H", "B E", "B D", "E H", "B C E", "A G"]
   expect player.is_hull_at(tab, "#approach", 0.43, 0.49)
@@ -31,6 +36,10 @@ test "the autopilot fires a dead nozzle that the diagram says is working" {
   tab.click("Dock by this diagram")
   tab.click("Skip to the end")
   expect tab.texts(css(".burns li"))[4] == "Approach C F misfired"
+
+  // It ends above the solar array, and there's only an outline at the port.
+  expect player.is_hull_at(tab, "#approach", 0.44, 0.23)
+  expect not player.is_hull_at(tab, "#approach", 0.5, 0.745)
   tab.click("Watch again")
   expect tab.texts(css(".burns li"))[4] == "Approach C F –"
 }

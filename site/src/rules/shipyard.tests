@@ -1,10 +1,15 @@
 import ./deduction
 import ./samples { pair }
 
-test "the same six tests leave just one wiring, in every capsule" (serial: Serial) {
-  capsule = build(serial)
+test "the same six tests leave just one wiring, in every capsule" {
+  set_time_limit(5m)
   pairs = [pair(:a, :b), pair(:a, :c), pair(:a, :d), pair(:e, :f), pair(:e, :g), pair(:e, :h)]
-  expect deduction.count_wirings(capsule.hull, pairs.map(fired => capsule.fire(fired))) == 1
+  for model in Model.all {
+    for number in 1..=highest_number {
+      capsule = build(Serial { model, number })
+      expect deduction.count_wirings(capsule.hull, pairs.map(fired => capsule.fire(fired))) == 1
+    }
+  }
 }
 
 test "the trainer's hull passes the same inspection as the others" {
