@@ -62,4 +62,7 @@ test "the camera shows the capsule drift the way that the instruments say" {
   expect tab.is_visible("Drift after C + D")
   expect player.is_hull_at(tab, "#camera", 0.37, 0.37)
   expect not player.is_hull_at(tab, "#camera", 0.49, 0.54)
+
+  // It also spins clockwise, which swings the tail out to the left.
+  expect player.is_hull_at(tab, "#camera", 0.319, 0.431)
 }

@@ -24,6 +24,13 @@ test "the hangar remembers the best result for each model" {
   tab.click("Next capsule")
   expect tab.name_of(css("#model-trainer .best")) == "Best: 3 of 3 stars"
   expect tab.name_of(css("#model-derelict .best")) == "Best: 0 of 3 stars"
+
+  // A worse flight doesn't take the stars away.
+  tab.click(css("#model-trainer"))
+  tab.click("Or guess the rest")
+  player.dock(tab)
+  tab.click("New capsule")
+  expect tab.name_of(css("#model-trainer .best")) == "Best: 3 of 3 stars"
 }
 
 test "a link gives its capsule, and Share gives the link back" {

@@ -6,7 +6,7 @@ import ../rules/flight { Outcome }
 import ../rules/hull { NozzleId, nozzle_count }
 import ../rules/wiring { Wiring }
 
-pub const star_goals = [
+const star_goals = [
   "Docked",
   "Every label right on the first flight",
   "…in six tests or fewer, with no hints",

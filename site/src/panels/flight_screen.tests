@@ -43,3 +43,14 @@ test "the autopilot fires a dead nozzle that the diagram says is working" {
   tab.click("Watch again")
   expect tab.texts(css(".burns li"))[4] == "Approach C F –"
 }
+
+test "a jet comes from the switch's real nozzle, and not from the one on the diagram" {
+  tab = player.sit_down()
+  label_all(tab, "GEHCABDF", 8)
+  tab.click("Dock by this diagram")
+  wait(1750ms)
+
+  // E is labeled as the left of the nose, but is really the left of the tail.
+  expect player.color_at(tab, "#approach", 0.178, 0.6456).b > 150
+  expect player.color_at(tab, "#approach", 0.185, 0.543).b < 80
+}
