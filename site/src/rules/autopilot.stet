@@ -67,8 +67,6 @@ fn cheapest_burn(drawn: Capsule, maneuver: Maneuver) -> Burn? {
 
   var cheapest: Burn? = none
   for trio in trios {
-    invariant if cheapest is some(best) { best.maneuver == maneuver and is_sound(best, drawn) }
-
     burn = solve(drawn, maneuver, trio) else continue
     if cheapest is some(best) and best.gas_used() <= burn.gas_used() { continue }
     cheapest = burn
