@@ -24,6 +24,8 @@ pub type Diagram { places: List<NozzleId?>, pub readonly dead: NozzleId? }
 pub Diagram is Json
 
 pub fn Diagram.new() -> Diagram {
+  claim every label: Label { result.place_of(label) is none }
+
   Diagram { places: List<NozzleId?>.filled(nozzle_count, none), dead: none }
 }
 
@@ -50,6 +52,16 @@ pub fn Diagram.room_for(self, label: Label) -> List<NozzleId> {
 // Puts a label on a nozzle, or takes it off. A letter that's in the way trades places with it.
 pub fn Diagram.move(edit self, label: Label, to: NozzleId?) {
   claim @place_of(label) == to
+
+  // Every other label stays where it was, unless it's that letter.
+  claim label == :dead or @dead == old @dead
+  claim every other: Switch {
+    was = old @place_of(:letter(other))
+    is_in_the_way = label != :dead and to is not none and was == to
+    if label != :letter(other) {
+      @place_of(:letter(other)) == if is_in_the_way { old @place_of(label) } else { was }
+    }
+  }
 
   match label {
     :dead => @dead = to

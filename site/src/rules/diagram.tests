@@ -24,6 +24,17 @@ test "the dead tag shares a nozzle with a letter, and is only ever on one" {
   expect diagram.switch_at(3) == Switch.a and diagram.dead == 3
 }
 
+test "the dead tag stays on its nozzle when the letter beside it is traded or peeled off" {
+  var diagram = Diagram()
+  diagram.move(:letter(:a), 3)
+  diagram.move(:letter(:b), 5)
+  diagram.move(:dead, 3)
+  diagram.move(:letter(:a), 5)
+  expect diagram.dead == 3
+  diagram.move(:letter(:b), none)
+  expect diagram.dead == 3 and diagram.switch_at(3) is none and diagram.switch_at(5) == Switch.a
+}
+
 test "a prediction needs both letters, and allows for the dead tag" {
   var diagram = Diagram()
   pair = samples.pair(:a, :b)
