@@ -37,6 +37,22 @@ pub type Mission {
   claim every later in 0..@readings.size {
     every earlier in 0..later { @readings[earlier].pair != @readings[later].pair }
   }
+  // No step changes the puzzle: its nozzles, its real wiring or its serial number.
+  claim every method { identical(@capsule, old @capsule) and @serial == old @serial }
+  // Only a test touches the fuel or the log, and only the player moves a label.
+  claim every method except [fire] { @fuel == old @fuel and @readings == old @readings }
+  claim every method except [move_label] { identical(@diagram, old @diagram) }
+  // A miss or a hint is never forgotten, so a star that it cost can't be won back.
+  claim every method {
+    if old @has_missed { @has_missed }
+  }
+  claim every method {
+    every pair in old @hints { @hints.has(pair) }
+  }
+  // Once the player may have seen the wiring, nothing changes at all.
+  claim every method {
+    if old @answer() is not none { identical(self, old self) }
+  }
 
 pub Mission is Json
 
@@ -68,6 +84,7 @@ pub fn Mission.fire(edit self, pair: Pair) -> Bool {
 
   claim if not result { identical(self, old self) }
   claim identical(@capsule, old @capsule)
+  claim @stage == old @stage and @hints == old @hints and @has_missed == old @has_missed
 
   if @refusal(pair) is not none { return false }
   @readings.push(@capsule.fire(pair))
@@ -76,11 +93,16 @@ pub fn Mission.fire(edit self, pair: Pair) -> Bool {
 }
 
 pub fn Mission.ask_about(edit self, pair: Pair) {
+  claim if old @stage == :working { @hints.has(pair) } else { identical(self, old self) }
+  claim identical(self, Mission { ..old self, hints: @hints })
+
   if @stage == :working and not @hints.has(pair) { @hints.push(pair) }
 }
 
 pub fn Mission.move_label(edit self, label: Label, to: NozzleId?) {
   claim if old @stage != :working { identical(self, old self) }
+  claim if old @stage == :working { @diagram.place_of(label) == to }
+  claim identical(self, Mission { ..old self, diagram: @diagram })
 
   if @stage == :working { @diagram.move(label, to) }
 }
@@ -124,10 +146,16 @@ pub fn Mission.launch(edit self) {
 
 // After a miss, the player may go back to the diagram with the fuel that's left, or give up.
 pub fn Mission.revise(edit self) {
+  claim @stage == if old @stage == :missed { :working } else { old @stage }
+  claim identical(self, Mission { ..old self, stage: @stage })
+
   if @stage == :missed { @stage = :working }
 }
 
 pub fn Mission.give_up(edit self) {
+  claim @stage == if old @stage == :missed { :given_up } else { old @stage }
+  claim identical(self, Mission { ..old self, stage: @stage })
+
   if @stage == :missed { @stage = :given_up }
 }
 
@@ -139,6 +167,8 @@ pub fn Mission.is_under_way(self) -> Bool {
 }
 
 pub fn Mission.answer(self) -> Wiring? {
+  claim if @stage is :working | :missed { result is none } else { result == @capsule.wiring }
+
   if @is_over() { @capsule.wiring } else { none }
 }
 

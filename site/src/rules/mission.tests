@@ -71,3 +71,16 @@ test "there's no going back after seeing the answer" {
   mission.revise()
   expect mission.stage == :given_up and mission.answer() is not none
 }
+
+test "a mission that has docked can't be reopened, or changed by any other step" {
+  var mission = trainer()
+  label(edit mission, 0)
+  mission.launch()
+  docked = copy mission
+  mission.revise()
+  mission.give_up()
+  mission.ask_about(pairs[0])
+  mission.move_label(:dead, none)
+  expect not mission.fire(pairs[0])
+  expect mission.stage == :docked and mission == docked
+}
