@@ -54,3 +54,17 @@ test "a jet comes from the switch's real nozzle, and not from the one on the dia
   expect player.color_at(tab, "#approach", 0.178, 0.6456).b > 150
   expect player.color_at(tab, "#approach", 0.185, 0.543).b < 80
 }
+
+test "the green outline ends at the port, while the real capsule drifts away" {
+  tab = player.sit_down()
+  label_all(tab, player.answer, 1)
+  player.dock(tab)
+  expect tab.is_visible("Adrift")
+
+  // The line is only a pixel wide, so this looks along a short row that crosses its tail.
+  row = List.filled_by(
+    7,
+    step => player.color_at(tab, "#approach", 0.47 + 0.001 * F64(step), 0.745),
+  )
+  expect row.any(color => color.g > 100 and color.g > color.r + 30 and color.g > color.b)
+}

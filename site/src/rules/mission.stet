@@ -109,16 +109,20 @@ pub fn Mission.move_label(edit self, label: Label, to: NozzleId?) {
 
 // The capsule as the player believes it to be, once the diagram is finished.
 pub fn Mission.drawn(self) -> Capsule? {
+  claim result?.wiring == @diagram.finished()
+  claim if result is some(drawn) { drawn.hull == @capsule.hull }
+
   Capsule { hull: @capsule.hull, wiring: try @diagram.finished() }
 }
 
 fn Mission.burns(self) -> List<Burn>? { autopilot.plan(try @drawn()) }
 
 // Whatever the real wiring, the dead nozzle and the readings are, the same diagram gets the same
-// burns.
+// burns, and the same green outline.
 pub proof fn burns_follow_the_diagram_alone(one: Mission, other: Mission) {
   require identical(one.hull(), other.hull()) and identical(one.diagram, other.diagram)
   claim identical(one.burns(), other.burns())
+  claim identical(one.rehearsal(), other.rehearsal())
 }
 
 // What really happens when the autopilot flies.
@@ -131,9 +135,25 @@ pub fn Mission.flight(self) -> Flight? {
 }
 
 // What the autopilot believes is happening.
-pub fn Mission.rehearsal(self) -> Flight? { flight.fly(try @burns(), try @drawn()) }
+pub fn Mission.rehearsal(self) -> Flight? {
+  claim identical(result?.burns, @burns())
+  claim if result is some(believed) { identical(some(believed.capsule), @drawn()) }
+
+  flight.fly(try @burns(), try @drawn())
+}
 
 pub fn Mission.launch(edit self) {
+  // It's the real flight that decides, and not the one that the autopilot believes in.
+  claim if old @stage == :working and old @flight() is some(flown) {
+    if flown.outcome == :docked {
+      identical(self, Mission { ..old self, stage: :docked })
+    } else {
+      identical(self, Mission { ..old self, stage: :missed, has_missed: true })
+    }
+  } else {
+    identical(self, old self)
+  }
+
   if @stage != :working { return }
   flown = @flight() else return
   if flown.outcome == :docked {

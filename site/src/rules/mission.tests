@@ -84,3 +84,13 @@ test "a mission that has docked can't be reopened, or changed by any other step"
   expect not mission.fire(pairs[0])
   expect mission.stage == :docked and mission == docked
 }
+
+test "the autopilot believes that it docks, however wrong the diagram is" (
+  serial: Serial,
+  moves: List<(Label, NozzleId)>,
+) {
+  var mission = Mission(serial)
+  label(edit mission, 1)
+  for (moved, to) in moves { mission.move_label(moved, to) }
+  expect mission.rehearsal()?.outcome == flight.Outcome.docked
+}
