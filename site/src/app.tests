@@ -1,4 +1,4 @@
-import test_tabs { BrowserTab, TestColor, css, open_tab }
+import test_tabs { BrowserTab, TestColor, css, open_tab, wait }
 import ./player
 import ./rules/shipyard
 
@@ -63,4 +63,34 @@ test "each arrow points the way that its number says" {
   for (figure, stroke) in strokes {
     expect (tab.attribute(css("#callout-{figure} path"), "d") else "").contains(stroke)
   }
+}
+
+// Plays the same moves on any trainer, and notes what the page shows along the way.
+fn sights_on_trainer(number: Int) -> (List<Text>, List<TestColor>) {
+  tab = open_tab("/?capsule=trainer-{number}", browser: "trainer {number}")
+  tab.set_frame_rate(4)
+  var screens: List<Text> = [tab.screen()]
+  for letters in ["AB", "EF"] {
+    player.fire(tab, letters)
+    screens.push(tab.screen())
+  }
+
+  tab.click("Explain E + F")
+  player.label_all(tab, player.answer, 8)
+  for letter in ["C", "F"] { tab.click("Switch {letter}") }
+  wait(3s)
+  screens.push(tab.screen())
+
+  var colors = List<TestColor>()
+  for (right, ahead) in [(1.0, 3.4), (1.4, 3.0), (2.4, -3.0), (1.0, -3.4)] {
+    colors += [ink_at(tab, right, ahead), ink_at(tab, -right, ahead)]
+  }
+
+  (screens.map(screen => screen.replace("Trainer {number}", "")), colors)
+}
+
+// Trainers 11 and 464 read alike for A + B and E + F, but differ in every switch's nozzle and in
+// which is dead. The labels are all right for the first, and all wrong for the second.
+test "before a flight, two wirings that read alike look alike" {
+  expect sights_on_trainer(11) == sights_on_trainer(464)
 }

@@ -29,7 +29,6 @@ pub live suspects = deduction.count_wirings(@mission.hull(), @mission.readings)
 pub live flights = both_flights()
 
 fn both_flights() -> (Flight, Flight)? {
-  if @mission.stage == :working { return none }
   (try @mission.flight(), try @mission.rehearsal())
 }
 

@@ -125,13 +125,18 @@ pub proof fn burns_follow_the_diagram_alone(one: Mission, other: Mission) {
   claim identical(one.rehearsal(), other.rehearsal())
 }
 
-// What really happens when the autopilot flies.
+// What would really happen if the autopilot flew.
+fn Mission.attempt(self) -> Flight? { flight.fly(try @burns(), @capsule) }
+
+// What happened at the last launch. A flight has the real wiring in it, so there's none to look at
+// while the player is working.
 pub fn Mission.flight(self) -> Flight? {
+  claim (result is none) == (@stage == :working or @burns() is none)
   claim if result is some(flown) {
     identical(some(flown.burns), @burns()) and identical(flown.capsule, @capsule)
   }
 
-  flight.fly(try @burns(), @capsule)
+  if @stage == :working { none } else { @attempt() }
 }
 
 // What the autopilot believes is happening.
@@ -144,7 +149,7 @@ pub fn Mission.rehearsal(self) -> Flight? {
 
 pub fn Mission.launch(edit self) {
   // It's the real flight that decides, and not the one that the autopilot believes in.
-  claim if old @stage == :working and old @flight() is some(flown) {
+  claim if old @stage == :working and old @attempt() is some(flown) {
     if flown.outcome == :docked {
       identical(self, Mission { ..old self, stage: :docked })
     } else {
@@ -155,7 +160,7 @@ pub fn Mission.launch(edit self) {
   }
 
   if @stage != :working { return }
-  flown = @flight() else return
+  flown = @attempt() else return
   if flown.outcome == :docked {
     @stage = :docked
   } else {
@@ -199,4 +204,50 @@ pub fn Mission.stars(self) -> Int {
   if @has_missed or @diagram.finished() != @capsule.wiring { return 1 }
   if @readings.size > par or not @hints.is_empty() { return 2 }
   3
+}
+
+// Two missions on the workbench that differ only in their numbers and their real wirings, both of
+// which fit the readings. The two lemmas below say that the player can't tell which they have.
+spec fn look_alike(one: Mission, other: Mission) -> Bool {
+  one.stage == :working
+    and one.serial.model == other.serial.model
+    and identical(one.capsule.hull, other.capsule.hull)
+    and identical(other, Mission { ..one, serial: other.serial, capsule: other.capsule })
+}
+
+// This lists every question that the page can ask of a mission, so add any new one here.
+pub proof fn no_question_gives_the_wiring_away(one: Mission, other: Mission, pair: Pair) {
+  require look_alike(one, other)
+  claim one.answer() is none and one.flight() is none and one.stars() == 0 and not one.is_over()
+  claim one.hull() == other.hull() and one.drawn() == other.drawn()
+  claim identical(one.rehearsal(), other.rehearsal())
+  claim one.reading_for(pair) == other.reading_for(pair)
+  claim one.refusal(pair) == other.refusal(pair)
+  claim one.is_under_way() == other.is_under_way()
+}
+
+// Short of a launch, only a test that reads differently can tell the two apart. Even that one costs
+// the same fuel in both.
+pub proof fn only_a_reading_gives_the_wiring_away(one: Mission, other: Mission, step: Step) {
+  require look_alike(one, other) and step != :launch
+  claim one.after(step).fuel == other.after(step).fuel
+  claim look_alike(one.after(step), other.after(step))
+    or step is :fire(pair) and one.capsule.fire(pair) != other.capsule.fire(pair)
+}
+
+// All that a player can do to a mission, for proofs and tests to range over.
+type Step = fire(Pair) | ask_about(Pair) | move_label(Label, NozzleId?) | launch | revise | give_up
+
+fn Mission.after(self, step: Step) -> Mission {
+  var next = self
+  match step {
+    :fire(pair) => _ = next.fire(pair)
+    :ask_about(pair) => next.ask_about(pair)
+    :move_label(label, to) => next.move_label(label, to)
+    :launch => next.launch()
+    :revise => next.revise()
+    :give_up => next.give_up()
+  }
+
+  next
 }

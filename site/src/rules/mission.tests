@@ -57,7 +57,9 @@ test "a miss keeps the answer hidden, and a second flight earns one star" {
   label(edit mission, 1)
   mission.launch()
   expect mission.stage == :missed and mission.answer() is none and mission.stars() == 0
+  expect mission.flight() is not none
   mission.revise()
+  expect mission.flight() is none
   label(edit mission, 0)
   mission.launch()
   expect mission.stage == :docked and mission.stars() == 1
