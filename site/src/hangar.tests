@@ -1,5 +1,7 @@
+import json
 import test_tabs { css, open_tab }
 import ./player
+import ./rules/mission { Mission }
 
 with test_tabs
 
@@ -57,4 +59,14 @@ test "a link asks before it replaces work, and never refills the same capsule" {
 test "a damaged link says so" {
   tab = open_tab("/?capsule=tug-1")
   expect tab.is_visible("That link doesn’t name a capsule.") and tab.is_visible("Trainer 11")
+}
+
+// The other tests of the shipyard run as native code, and the page runs as JavaScript.
+test "the page builds the same capsules as the shipyard's tests do" {
+  tab = open_tab("/")
+  for model in Model.all {
+    serial = Serial { model, number: highest_number }
+    tab.visit("/?capsule={serial.slug()}")
+    expect tab.stored(:local, "mission") == json.encode(Mission(serial))
+  }
 }

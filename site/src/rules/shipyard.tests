@@ -1,15 +1,29 @@
 import ./deduction
 import ./samples { pair }
 
-test "the same six tests leave just one wiring, in every capsule" {
+// Stirs all that makes a capsule into a running checksum.
+fn stir(edit checksum: Int, capsule: Capsule) {
+  mounts = capsule.hull.nozzles.flat_map(nozzle => [Int(nozzle.side), Int(nozzle.mount)])
+  for part in mounts + capsule.wiring.nozzles.map(nozzle => Int(nozzle)) + [capsule.wiring.dead] {
+    checksum = (checksum * 31 + part) % 1_000_000_007
+  }
+}
+
+// One test checks both, since building every capsule takes a while.
+test "every capsule is the one that its link has always given, and the same six tests solve it" {
   set_time_limit(5m)
   pairs = [pair(:a, :b), pair(:a, :c), pair(:a, :d), pair(:e, :f), pair(:e, :g), pair(:e, :h)]
+  var checksum = 0
   for model in Model.all {
     for number in 1..=highest_number {
       capsule = build(Serial { model, number })
       expect deduction.count_wirings(capsule.hull, pairs.map(fired => capsule.fire(fired))) == 1
+      stir(edit checksum, capsule)
     }
   }
+
+  // If this changes, links that have been shared give other puzzles.
+  expect checksum == 625_141_082
 }
 
 test "the trainer's hull passes the same inspection as the others" {
