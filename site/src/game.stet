@@ -12,7 +12,7 @@ import ./rules/wiring { Pair }
 // In this capsule, the pairs that a newcomer is likely to try first each have just one explanation.
 const first_serial = Serial { model: :trainer, number: 11 }
 
-live saved = storage.slot("mission", Mission(first_serial))
+live saved = storage.slot("mission", Mission(first_serial), from_text: Mission.from_saved)
 
 // The most stars that each model has earned, by its name.
 data Records { stars: Map<Text, Int> = Map() }
@@ -28,9 +28,7 @@ pub live suspects = deduction.count_wirings(@mission.hull(), @mission.readings)
 // After a launch, this has what happens and what the autopilot believes is happening.
 pub live flights = both_flights()
 
-fn both_flights() -> (Flight, Flight)? {
-  (try @mission.flight(), try @mission.rehearsal())
-}
+fn both_flights() -> (Flight, Flight)? { (try @mission.flight(), try @mission.rehearsal()) }
 
 pub fn best_stars(model: Model) -> Int { @records.value.stars.get(model.name) else 0 }
 

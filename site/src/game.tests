@@ -26,11 +26,43 @@ test "a saved mission that breaks a rule is set aside" {
   tab = player.sit_down()
   player.fire(tab, "CD")
   text = tab.stored(:local, "mission") else panic("nothing was saved")
-  forgeries = [(`"fuel":14`, `"fuel":12`), ("[4,5,3,", "[4,4,3,"), ("nose_ahead", "nose_out")]
+  forgeries = [
+    (`"fuel":14`, `"fuel":12`),
+    ("[4,5,3,", "[4,4,3,"),
+    ("nose_ahead", "nose_out"),
+    ("working", "docked"),
+    (`"number":11`, `"number":12`),
+    (`"spin":4`, `"spin":2`),
+  ]
   for (honest, forged) in forgeries {
     expect text.contains(honest)
     tab.store(:local, "mission", text.replace(honest, forged))
     tab.reload()
     expect tab.is_visible("Fuel: 16 units")
   }
+}
+
+test "an open tab sets a forged save aside, and plays on with the mission that it had" {
+  tab = player.sit_down()
+  player.fire(tab, "CD")
+  text = tab.stored(:local, "mission") else panic("nothing was saved")
+  (honest, forged) = each(("working", "docked"), (`"number":11`, `"number":12`))
+  tab.store(:local, "mission", text.replace(honest, forged))
+  player.stick(tab, "H", 3)
+  player.fire(tab, "AB")
+  expect player.labels_on(tab, 3) == ["H"]
+  expect tab.texts(css(".log tbody tr")) == ["C + D −1 +1 +4 –", "A + B −1 −1 −2 –"]
+  expect tab.stored(:local, "mission.unread") == text.replace(honest, forged)
+  tab.click("Share")
+  expect (tab.copied() else "").ends_with("/?capsule=trainer-11")
+}
+
+test "a reload keeps how the flight ended" {
+  (dead, verdict) = each((8, "Hard dock!"), (1, "Adrift"))
+  tab = player.sit_down()
+  player.label_all(tab, player.answer, dead)
+  player.dock(tab)
+  tab.reload()
+  tab.click("Skip to the end")
+  expect tab.is_visible(verdict)
 }

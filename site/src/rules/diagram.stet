@@ -82,6 +82,10 @@ pub fn Diagram.predict(self, hull: Hull, pair: Pair) -> Effect? {
   hull.effect_of(first, @dead).plus(hull.effect_of(second, @dead))
 }
 
+pub fn Diagram.is_finished(self) -> Bool {
+  @dead is not none and @places.all(place => place is not none)
+}
+
 // The wiring that the diagram describes, once every label is on it.
 pub fn Diagram.finished(self) -> Wiring? {
   claim (result is not none) == (@dead is not none and every place in @places { place is not none })

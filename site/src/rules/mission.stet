@@ -3,7 +3,7 @@ import json { Json }
 import ./autopilot { Burn }
 import ./capsule { Capsule, Reading }
 import ./diagram { Diagram, Label }
-import ./flight { Flight }
+import ./flight { Flight, Outcome }
 import ./hull { Hull, NozzleId }
 import ./shipyard { Serial }
 import ./wiring { Pair, Switch, Wiring }
@@ -37,6 +37,9 @@ pub type Mission {
   claim every later in 0..@readings.size {
     every earlier in 0..later { @readings[earlier].pair != @readings[later].pair }
   }
+  // Only a finished diagram is ever flown, and a miss is always on the record.
+  claim @stage == :working or @diagram.is_finished()
+  claim if @stage is :missed | :given_up { @has_missed }
   // No step changes the puzzle: its nozzles, its real wiring or its serial number.
   claim every method { identical(@capsule, old @capsule) and @serial == old @serial }
   // Only a test touches the fuel or the log, and only the player moves a label.
@@ -53,11 +56,44 @@ pub type Mission {
   claim every method {
     if old @answer() is not none { identical(self, old self) }
   }
+  // Honest play never leads to a mission that `from_saved` would turn away.
+  claim every method {
+    if old @is_genuine() { @is_genuine() }
+  }
 
 pub Mission is Json
 
 pub fn Mission.new(serial: Serial) -> Mission {
+  claim result.serial == serial and result.is_genuine()
+
   Mission { serial, capsule: shipyard.build(serial), fuel: serial.model.tank }
+}
+
+// Saved text may have been changed by hand. Decoding it tests the claims on the mission's types,
+// and this adds the rest.
+pub fn Mission.from_saved(text: Str) -> Mission? {
+  claim if result is some(mission) {
+    mission.capsule == shipyard.build(mission.serial)
+      and (mission.stage == :working) == (mission.flight() is none)
+      and (mission.stage == :docked) == (mission.flight()?.outcome == Outcome.docked)
+  }
+
+  claim if json.try_decode<Mission>(text) is some(mission) and mission.is_genuine() {
+    result == mission
+  }
+
+  mission = try json.try_decode<Mission>(text)
+  if mission.is_genuine() { mission } else { none }
+}
+
+// Whether the capsule is the one that the serial number gives, and the stage is how its flight
+// ended. These aren't claims on the type, since the proofs about secrecy have to compare any two
+// wirings.
+fn Mission.is_genuine(self) -> Bool {
+  if @capsule != shipyard.build(@serial) { return false }
+  if @stage == :working { return true }
+  flown = @attempt() else return false
+  (flown.outcome == :docked) == (@stage == :docked)
 }
 
 pub fn Mission.hull(self) -> Hull { @capsule.hull }

@@ -22,7 +22,8 @@ test "every capsule is the one that its link has always given, and the same six 
     }
   }
 
-  // If this changes, links that have been shared give other puzzles.
+  // If this changes, links that have been shared give other puzzles, and saved missions are set
+  // aside.
   expect checksum == 625_141_082
 }
 
