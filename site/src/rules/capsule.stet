@@ -1,5 +1,5 @@
 // A hull with its wiring, which together say what each switch does.
-import ./effect { Effect }
+import ./effect { Effect, Instrument }
 import ./hull { Hull, NozzleId }
 import ./wiring { Pair, Switch, Wiring }
 
@@ -9,10 +9,18 @@ pub data Capsule { hull: Hull, wiring: Wiring }
 pub data Reading { pair: Pair, effect: Effect }
 
 pub fn Capsule.effect_of(self, switch: Switch) -> Effect {
+  spec nozzle = @wiring.nozzles[Int(switch)]
+  claim if nozzle != @wiring.dead { result == @hull.nozzles[nozzle].effect() }
+
   @hull.effect_of(@wiring.nozzle_of(switch), @wiring.dead)
 }
 
 pub fn Capsule.fire(self, pair: Pair) -> Reading {
+  claim result.pair == pair
+  claim every dial: Instrument {
+    result.effect.on(dial) == @effect_of(pair.first).on(dial) + @effect_of(pair.second).on(dial)
+  }
+
   Reading { pair, effect: @effect_of(pair.first).plus(@effect_of(pair.second)) }
 }
 

@@ -1,5 +1,6 @@
 // The player's diagram: where they've stuck each label so far.
 import json { Json }
+import ./capsule { Capsule }
 import ./effect { Effect }
 import ./hull { Hull, NozzleId, all_nozzles, nozzle_count }
 import ./wiring { Pair, Switch, Wiring }
@@ -77,9 +78,20 @@ pub fn Diagram.move(edit self, label: Label, to: NozzleId?) {
 
 // What a pair would read if the diagram were right. It's none until both letters are placed.
 pub fn Diagram.predict(self, hull: Hull, pair: Pair) -> Effect? {
+  claim (result is none)
+    == (@place_of(:letter(pair.first)) is none or @place_of(:letter(pair.second)) is none)
+
   first = try @place_of(:letter(pair.first))
   second = try @place_of(:letter(pair.second))
   hull.effect_of(first, @dead).plus(hull.effect_of(second, @dead))
+}
+
+// The log never says "clash" of a test whose two letters are right, if the dead tag is too.
+pub proof fn right_labels_fit(diagram: Diagram, real: Capsule, pair: Pair) {
+  require diagram.place_of(:letter(pair.first)) == real.wiring.nozzle_of(pair.first)
+  require diagram.place_of(:letter(pair.second)) == real.wiring.nozzle_of(pair.second)
+  require diagram.dead == real.wiring.dead
+  claim diagram.predict(real.hull, pair) == real.fire(pair).effect
 }
 
 pub fn Diagram.is_finished(self) -> Bool {

@@ -65,6 +65,8 @@ pub Mission is Json
 
 pub fn Mission.new(serial: Serial) -> Mission {
   claim result.serial == serial and result.is_genuine()
+  claim result.stage == :working and not result.has_missed and result.diagram == Diagram()
+  claim result.readings.is_empty() and result.hints.is_empty()
 
   Mission { serial, capsule: shipyard.build(serial), fuel: serial.model.tank }
 }
@@ -236,6 +238,14 @@ pub fn Mission.answer(self) -> Wiring? {
 // A star for docking, another if the first diagram flown was wholly right, and a third if that was
 // also done within par and without hints.
 pub fn Mission.stars(self) -> Int {
+  spec is_right = @diagram.dead == @capsule.wiring.dead and every switch: Switch {
+    @diagram.place_of(:letter(switch)) == @capsule.wiring.nozzle_of(switch)
+  }
+
+  claim 0 <= result <= 3 and (result >= 1) == (@stage == :docked)
+  claim (result >= 2) == (result >= 1 and is_right and not @has_missed)
+  claim (result == 3) == (result >= 2 and @readings.size <= 6 and @hints.is_empty())
+
   if @stage != :docked { return 0 }
   if @has_missed or @diagram.finished() != @capsule.wiring { return 1 }
   if @readings.size > par or not @hints.is_empty() { return 2 }
