@@ -50,19 +50,27 @@ pub fn Diagram.room_for(self, label: Label) -> List<NozzleId> {
   all_nozzles.filter(nozzle => label == :dead or @switch_at(nozzle) is none)
 }
 
+// When a label moves, every other one stays where it was. Only a letter that's in the way doesn't,
+// and it goes to where the moved one came from.
+pub spec fn keeps_other_labels(
+  before: Diagram,
+  after: Diagram,
+  moved: Label,
+  to: NozzleId?,
+) -> Bool {
+  every other: Label {
+    was = before.place_of(other)
+    is_in_the_way = moved != :dead and other != :dead and to is not none and was == to
+    other == moved
+      or after.place_of(other) == if is_in_the_way { before.place_of(moved) } else { was }
+  }
+}
+
 // Puts a label on a nozzle, or takes it off. A letter that's in the way trades places with it.
 pub fn Diagram.move(edit self, label: Label, to: NozzleId?) {
   claim @place_of(label) == to
 
-  // Every other label stays where it was, unless it's that letter.
-  claim label == :dead or @dead == old @dead
-  claim every other: Switch {
-    was = old @place_of(:letter(other))
-    is_in_the_way = label != :dead and to is not none and was == to
-    if label != :letter(other) {
-      @place_of(:letter(other)) == if is_in_the_way { old @place_of(label) } else { was }
-    }
-  }
+  claim keeps_other_labels(old self, self, label, to)
 
   match label {
     :dead => @dead = to

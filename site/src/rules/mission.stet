@@ -2,7 +2,7 @@
 import json { Json }
 import ./autopilot { Burn }
 import ./capsule { Capsule, Reading }
-import ./diagram { Diagram, Label }
+import ./diagram { Diagram, Label, keeps_other_labels }
 import ./flight { Flight, Outcome }
 import ./hull { Hull, NozzleId }
 import ./shipyard { Serial }
@@ -139,7 +139,9 @@ pub fn Mission.ask_about(edit self, pair: Pair) {
 
 pub fn Mission.move_label(edit self, label: Label, to: NozzleId?) {
   claim if old @stage != :working { identical(self, old self) }
-  claim if old @stage == :working { @diagram.place_of(label) == to }
+  claim if old @stage == :working {
+    @diagram.place_of(label) == to and keeps_other_labels(old @diagram, @diagram, label, to)
+  }
   claim identical(self, Mission { ..old self, diagram: @diagram })
 
   if @stage == :working { @diagram.move(label, to) }
