@@ -36,3 +36,15 @@ test "the latches refuse a capsule that's off center, askew, fast or spinning" {
   expect not station.latches(Body { ..gentle, velocity: Vector { x: 3.0 } })
   expect not station.latches(Body { ..gentle, spin: -0.2 })
 }
+
+test "a burn that was due after a crash never begins" {
+  capsule = symmetric_capsule(in_order, 1)
+  var burns = autopilot.plan(capsule) else panic("it can't be steered")
+
+  // The autopilot takes the approach for weaker than it is, and so fires it far too hard.
+  burns[4].strength = 1
+  flight = fly(burns, capsule)
+  expect flight.outcome is :crashed(_, _)
+  expect burns.map(burn => flight.has_begun(burn, last_tick))
+    == [true, true, true, true, true, false]
+}
