@@ -56,6 +56,34 @@ test "a link asks before it replaces work, and never refills the same capsule" {
   expect tab.is_visible("Prototype 5") and tab.is_visible("Fuel: 12 units")
 }
 
+test "a label alone counts as work, as does a miss, until the wiring has been shown" {
+  warning = "You’ll lose your work on Trainer 11."
+  tab = player.sit_down()
+  player.stick(tab, "DEAD", 2)
+  tab.visit("/?capsule=prototype-5")
+  expect tab.is_visible(warning)
+  tab.click("Cancel")
+  player.label_all(tab, player.answer, 1)
+  player.dock(tab)
+  tab.click("New capsule")
+  expect tab.is_visible(warning)
+  tab.click("Cancel")
+  tab.click("Give up and see the wiring")
+  tab.click("New capsule")
+  expect not tab.is_visible(warning)
+}
+
+test "stars go to the model that earned them" {
+  wiring = shipyard.build(Serial { model: :derelict, number: 42 }).wiring
+  letters = List.filled_by(8, nozzle => wiring.switch_of(nozzle).letter).join("")
+  tab = open_tab("/?capsule=derelict-42")
+  player.label_all(tab, letters, wiring.dead + 1)
+  player.dock(tab)
+  tab.click("Next capsule")
+  expect tab.name_of(css("#model-derelict .best")) == "Best: 3 of 3 stars"
+  expect tab.name_of(css("#model-trainer .best")) == "Best: 0 of 3 stars"
+}
+
 test "a damaged link says so" {
   tab = open_tab("/?capsule=tug-1")
   expect tab.is_visible("That link doesn’t name a capsule.") and tab.is_visible("Trainer 11")

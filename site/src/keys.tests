@@ -19,3 +19,12 @@ test "the help adds up its example, and keys spend no fuel behind it" {
   tab.click("Roger")
   expect tab.is_visible("Fuel: 16 units")
 }
+
+test "keys do nothing while a flight is on the screen" {
+  tab = player.sit_down()
+  player.label_all(tab, player.answer, 1)
+  player.dock(tab)
+  for key in ["a", "b", "t", "3"] { tab.press(key) }
+  tab.click("Fix the diagram")
+  expect tab.is_visible("Fuel: 16 units") and tab.count(css("main [aria-pressed=true]")) == 0
+}

@@ -1,4 +1,4 @@
-import test_tabs { css, wait }
+import test_tabs { BrowserTab, css, wait }
 import ../player { label_all, stick }
 
 with test_tabs
@@ -55,16 +55,20 @@ test "a jet comes from the switch's real nozzle, and not from the one on the dia
   expect player.color_at(tab, "#approach", 0.185, 0.543).b < 80
 }
 
+// The green lines are dashed or a pixel wide, so this looks along a short row.
+fn is_green_near(tab: BrowserTab, across: F64, down: F64) -> Bool {
+  List
+    .filled_by(16, step => player.color_at(tab, "#approach", across + 0.001 * F64(step), down))
+    .any(color => color.g > 90 and color.g > color.r + 30 and color.g > color.b)
+}
+
 test "the green outline ends at the port, while the real capsule drifts away" {
   tab = player.sit_down()
   label_all(tab, player.answer, 1)
   player.dock(tab)
   expect tab.is_visible("Adrift")
 
-  // The line is only a pixel wide, so this looks along a short row that crosses its tail.
-  row = List.filled_by(
-    7,
-    step => player.color_at(tab, "#approach", 0.47 + 0.001 * F64(step), 0.745),
-  )
-  expect row.any(color => color.g > 100 and color.g > color.r + 30 and color.g > color.b)
+  // These cross the outline's tail, and a dash of the track that leads to it.
+  expect is_green_near(tab, 0.47, 0.745) and is_green_near(tab, 0.3, 0.7618)
+  expect not is_green_near(tab, 0.3, 0.745)
 }

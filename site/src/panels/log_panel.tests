@@ -1,4 +1,4 @@
-import test_tabs { css }
+import test_tabs { css, open_tab }
 import ../player { fire, stick }
 
 with test_tabs
@@ -31,9 +31,8 @@ test "the count of wirings falls with each test, down to one" {
   for (letters, count) in [("AB", "8,640"), ("AC", "600"), ("AD", "96"), ("EG", "8"), ("EH", "1")] {
     fire(tab, letters)
     expect tab.texts(css(".suspects strong")) == [count]
+    expect tab.has_text(css(".advice"), "all the data you need") == (count == "1")
   }
-
-  expect tab.has_text(css(".advice"), "all the data you need")
 }
 
 test "ground control explains the trainer's first test, and others when it's asked" {
@@ -44,4 +43,14 @@ test "ground control explains the trainer's first test, and others when it's ask
   expect not tab.has_text(css(".radio"), "either way round")
   tab.click("Explain B + H")
   expect tab.has_text(css(".hint"), "could be nozzles 1 and 4, or 2 and 6, or 3 and 7, or 5 and 8,")
+  fire(tab, "CD")
+  expect not tab.has_text(css(".radio"), "either way round")
+}
+
+test "no other model gets a free explanation" {
+  tab = open_tab("/?capsule=freighter-1")
+  fire(tab, "AB")
+  expect not tab.has_text(css(".radio"), "either way round")
+  tab.click("Explain A + B")
+  expect tab.has_text(css(".radio"), "either way round")
 }

@@ -142,6 +142,7 @@ pub fn Mission.move_label(edit self, label: Label, to: NozzleId?) {
   claim if old @stage == :working {
     @diagram.place_of(label) == to and keeps_other_labels(old @diagram, @diagram, label, to)
   }
+
   claim identical(self, Mission { ..old self, diagram: @diagram })
 
   if @stage == :working { @diagram.move(label, to) }
