@@ -38,25 +38,58 @@ The rules are in site/src/rules. These are proved:
 - **Every test costs a whole number of fuel units,** namely 2. The tank is never overdrawn, no pair
   is paid for twice, and a test that's refused changes nothing.
 - **No two nozzles in a capsule have the same effect on the instruments,** and only the dead one has
-  none.
+  none. Each reading in the log is the sum of its two switches' real nozzles.
 - **The autopilot chooses its burns from the player's diagram alone.** Two missions with the same
-  nozzles and the same labels get the same burns, whatever their real wiring, readings or fuel.
+  nozzles and the same labels get the same burns, and the same path for the green outline, whatever
+  their real wiring, readings or fuel. Whether it docks is decided by flying the real capsule.
 - **When the autopilot has a plan, it's right for the diagram.** On a capsule that's wired as the
   diagram says, each burn would push or spin in the intended direction and in no other.
+- **No step of a mission changes its wiring, and only a test touches the fuel or the log.** A miss
+  or a hint is never forgotten. Once the player has docked or given up, no step changes anything.
+  These claims are on the type, so they cover a method that's added later.
+- **While the player is working, a mission tells no more of its wiring than the readings do.** Take
+  two that differ only in their numbers and in wirings that both fit the log. They answer each of
+  the page's questions alike, and stay alike until a test reads differently or the player launches.
+- **Moving a label disturbs no other,** except a letter that's in the way, which trades places.
+- **A saved mission is loaded only if its capsule is its serial number's, and its stage is true.**
+  It can say "docked" only if its diagram is finished and docks, and "missed" or "given up" only if
+  that's finished and doesn't. Honest play never leads to a mission that fails this check.
+- **The stars are given just as "How to play" says above.**
+- **Ground control lists every way that two nozzles could give a reading,** and no others, so the
+  real one is among them. The log's prediction matches a test if its letters and the DEAD tag are
+  right.
 
-The proofs about the autopilot assume that its code returns, without a number overflowing.
+Where the proofs stop:
+
+- They're about the rules, and not about what the page draws or which rule it calls. They assume
+  that the code returns, without a number overflowing or the shipyard searching forever.
+- The proof of secrecy lists the mission's questions and steps by name, at the end of mission.stet,
+  so a new one has to be added there. The serial number fixes the wiring too, and package.stet stops
+  any module but the mission from building a capsule from one. Nothing stops a view from digging the
+  wiring out of the saved text, or from launching a copy of the mission.
+- A save that's edited into another that's consistent is accepted, as when a reading is erased and
+  its fuel put back. The saved best stars aren't checked.
+
+These are checked as the page runs:
+
+- A saved mission, each time that it's read. One that breaks a rule is set aside. An open tab plays
+  on with the mission that it had, and a new one starts on the first Trainer.
+- A random hull, as it's built, to see that the autopilot has a plan whichever nozzle is tagged as
+  dead. A test does that for the Trainer's.
 
 These are only tested:
 
-- A nozzle's push and spin follow from its place and direction, and a reading is the sum of two.
+- A nozzle's push and spin follow from its place and direction.
 - Six tests are always enough: A with B, C and D, and then E with F, G and H. That's tried on every
-  one of the 39,996 capsules.
-- The autopilot has a plan whichever nozzle is tagged as dead. A random hull is checked for that as
-  it's built.
-- The flight itself: that a right diagram docks, and when a wrong one crashes or drifts.
-- The count of possible wirings, ground control's explanations, and the stars.
-- All that the page shows and does, including sample pixels of each drawing. The tests run the
-  sounds' code, but nobody has listened to them.
+  one of the 39,996 capsules, and a checksum shows that none has changed. Shared links and saved
+  missions both depend on that.
+- The flight itself: that a right diagram docks, that the green outline always does, and when a
+  wrong diagram crashes or drifts.
+- That a mission reads back from its saved text.
+- The count of possible wirings, when the log says "clash", the best stars for each model, and the
+  warning before work is lost.
+- All that the page shows and does, including sample pixels of each drawing, and that two wirings
+  which read alike look alike. The tests run the sounds' code, but nobody has listened to them.
 
 ## Choices where the brief is silent
 
@@ -64,7 +97,9 @@ These are only tested:
   switch both a position and a direction.
 - The autopilot has no sensors, and has its own fuel. So a wrong diagram can dock by luck, as when
   it swaps two nozzles that only ever fire together.
-- The real wiring is saved in the browser, where a determined player could read it.
+- Ground control explains a Trainer's first test unasked, and that costs no star.
+- The real wiring is saved in the browser, where a determined player could read it. One who has seen
+  a capsule's wiring can also board another, and then start the first afresh from its link.
 
 ## The code
 
