@@ -73,6 +73,37 @@ test "a label alone counts as work, as does a miss, until the wiring has been sh
   expect not tab.is_visible(warning)
 }
 
+test "pressing Enter twice on New capsule doesn't throw the work away" {
+  tab = player.sit_down()
+  player.fire(tab, "AB")
+  tab.focus("New capsule")
+  for _ in 0..2 { tab.press("enter") }
+  expect tab.texts(css(".serial")) == ["Trainer 11"]
+}
+
+test "on a phone that's held sideways, work isn't lost before its warning is in view" {
+  tab = player.sit_down()
+  player.fire(tab, "AB")
+  tab.resize(740, 340)
+  tab.click("New capsule")
+  tab.click(css("#model-freighter"))
+  expect tab.texts(css(".serial")) == ["Trainer 11"]
+  warning = tab.bounding_box("You’ll lose your work on Trainer 11.")
+  expect warning.y >= 0.0 and warning.y + warning.height <= 340.0
+}
+
+test "a yes to losing one mission doesn't throw away another that was begun meanwhile" {
+  one = player.sit_down()
+  player.fire(one, "AB")
+  other = open_tab("/?capsule=prototype-5")
+  one.visit("/?capsule=derelict-4")
+  one.click("Board")
+  player.fire(one, "AB")
+  other.click("Board")
+  expect one.texts(css(".serial")) == ["Derelict 4"]
+  expect other.is_visible("You’ll lose your work on Derelict 4.")
+}
+
 test "stars go to the model that earned them" {
   wiring = shipyard.build(Serial { model: :derelict, number: 42 }).wiring
   letters = List.filled_by(8, nozzle => wiring.switch_of(nozzle).letter).join("")
