@@ -11,7 +11,13 @@ import ./panels/hangar_dialog { HangarDialog }
 import ./panels/help { Help }
 import ./panels/log_panel { LogPanel }
 import ./panels/test_panel { TestPanel }
+import ./rules/mission { Mission }
 import ./sound
+
+// A mission is replaced only if there's no work in it, or the player has agreed to lose that.
+claim before game.start {
+  Mission.is_under_way returned false or dialog.confirm returned true
+}
 
 var shows_help = false
 

@@ -2,6 +2,7 @@ import json
 import test_tabs { css, open_tab }
 import ./player
 import ./rules/mission { Mission }
+import ./rules/samples
 
 with test_tabs
 
@@ -102,6 +103,39 @@ test "a yes to losing one mission doesn't throw away another that was begun mean
   other.click("Board")
   expect one.texts(css(".serial")) == ["Derelict 4"]
   expect other.is_visible("You’ll lose your work on Derelict 4.")
+}
+
+// What another tab would save, after a test on this capsule.
+fn work_on(slug: Str) -> Text {
+  var mission = Mission(Serial.from_slug(slug) else panic("that isn't a capsule"))
+  _ = mission.fire(samples.pair(:c, :d))
+  json.encode(mission)
+}
+
+test "a yes covers no work that was saved after the question, however the capsule was chosen" {
+  tab = player.sit_down()
+  player.fire(tab, "AB")
+  if each("link", "hangar") == "link" {
+    tab.visit("/?capsule=prototype-5")
+  } else {
+    tab.click("New capsule")
+    tab.click(css("#model-prototype"))
+  }
+
+  work = work_on(each("trainer-11", "derelict-4", "prototype-5"))
+  tab.store(:local, "mission", work, is_heard: each(true, false))
+  tab.click("Board")
+  expect tab.stored(:local, "mission") == work
+}
+
+test "a tab with no work of its own asks about another's, even if it slept through that" {
+  tab = player.sit_down()
+  tab.click("New capsule")
+  tab.store(:local, "mission", work_on("derelict-4"), is_heard: each(true, false))
+  tab.click(css("#model-freighter"))
+  expect tab.is_visible("You’ll lose your work on Derelict 4.")
+  tab.click("Board")
+  expect tab.has_text(css(".serial"), "Freighter")
 }
 
 test "stars go to the model that earned them" {

@@ -229,6 +229,9 @@ pub fn Mission.is_over(self) -> Bool { @stage is :docked | :given_up }
 
 // Whether there's work that a new mission would throw away.
 pub fn Mission.is_under_way(self) -> Bool {
+  spec has_label = any label: Label { @diagram.place_of(label) is not none }
+  claim if @answer() is none and (@fuel < @serial.model.tank or has_label) { result }
+
   not @is_over() and (not @readings.is_empty() or @diagram != Diagram())
 }
 
