@@ -32,7 +32,11 @@ fn both_flights() -> (Flight, Flight)? { (try @mission.flight(), try @mission.re
 
 pub fn best_stars(model: Model) -> Int { @records.value.stars.get(model.name) else 0 }
 
-pub fn start(serial: Serial) { @saved.set(Mission(serial)) }
+// This replaces nothing if another tab has saved something other than the mission that's left.
+pub fn start(serial: Serial, left: Mission) {
+  @saved.change(it => if it == left { it = Mission(serial) })
+}
+
 pub fn fire(pair: Pair) { _ = @saved.change(it => it.fire(pair)) }
 pub fn ask_about(pair: Pair) { @saved.change(it => it.ask_about(pair)) }
 pub fn move_label(label: Label, to: NozzleId?) { @saved.change(it => it.move_label(label, to)) }

@@ -17,8 +17,22 @@ pub fn choose(model: Model) {
   board(Serial { model, number: 1 + Random.below(highest_number) })
 }
 
-fn board(serial: Serial) {
-  game.start(serial)
+action board(serial: Serial) {
+  skip if running
+
+  // If another tab plays on meanwhile, the player is asked again about that work.
+  while game.mission.serial != serial {
+    left = copy game.mission
+    if left.is_under_way() {
+      detail = "You’ll lose your work on {left.serial.title()}."
+      if not await dialog.confirm("Board {serial.title()}?", detail: detail, accept: "Board") {
+        return
+      }
+    }
+
+    game.start(serial, left)
+  }
+
   bench.reset()
   labeling.cancel()
   close()
@@ -32,14 +46,6 @@ task follow_link {
   serial = Serial.from_slug(slug) else {
     toasts.show("That link doesn’t name a capsule.", kind: :warning)
     return
-  }
-
-  if serial == game.mission.serial { return }
-  if game.mission.is_under_way() {
-    detail = "You’ll lose your work on {game.mission.serial.title()}."
-    if not await dialog.confirm("Board {serial.title()}?", detail: detail, accept: "Board") {
-      return
-    }
   }
 
   board(serial)

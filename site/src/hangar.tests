@@ -13,8 +13,9 @@ test "a new capsule starts afresh, after a warning" {
   tab.click("Switch C")
   tab.click("Label B")
   tab.click("New capsule")
-  expect tab.is_visible("You’ll lose your work on Trainer 11.")
   tab.click(css("#model-freighter"))
+  expect tab.is_visible("You’ll lose your work on Trainer 11.")
+  tab.click("Board")
   expect tab.has_text(css(".serial"), "Freighter") and tab.is_visible("7 tests left")
   expect tab.is_visible("No tests yet.") and tab.count(css("main [aria-pressed=true]")) == 0
   expect player.loose_labels(tab) == "A B C D E F G H DEAD"
@@ -67,11 +68,13 @@ test "a label alone counts as work, as does a miss, until the wiring has been sh
   player.label_all(tab, player.answer, 1)
   player.dock(tab)
   tab.click("New capsule")
+  tab.click(css("#model-freighter"))
   expect tab.is_visible(warning)
-  tab.click("Cancel")
+  for _ in 0..2 { tab.press("escape") }
   tab.click("Give up and see the wiring")
   tab.click("New capsule")
-  expect not tab.is_visible(warning)
+  tab.click(css("#model-freighter"))
+  expect not tab.is_visible(warning) and tab.has_text(css(".serial"), "Freighter")
 }
 
 test "pressing Enter twice on New capsule doesn't throw the work away" {
@@ -89,7 +92,7 @@ test "on a phone that's held sideways, work isn't lost before its warning is in 
   tab.click("New capsule")
   tab.click(css("#model-freighter"))
   expect tab.texts(css(".serial")) == ["Trainer 11"]
-  warning = tab.bounding_box("You’ll lose your work on Trainer 11.")
+  warning = tab.bounding_box(css("dialog p", text: "You’ll lose your work on Trainer 11."))
   expect warning.y >= 0.0 and warning.y + warning.height <= 340.0
 }
 
@@ -134,6 +137,21 @@ test "a tab with no work of its own asks about another's, even if it slept throu
   tab.store(:local, "mission", work_on("derelict-4"), is_heard: each(true, false))
   tab.click(css("#model-freighter"))
   expect tab.is_visible("You’ll lose your work on Derelict 4.")
+  tab.click("Board")
+  expect tab.has_text(css(".serial"), "Freighter")
+}
+
+test "a capsule can be boarded when the storage is full, wiped or damaged" {
+  tab = player.sit_down()
+  player.fire(tab, "AB")
+  match each("full", "wiped", "damaged") {
+    "full" => tab.set_storage_full(true)
+    "wiped" => tab.store(:local, "mission", none, is_heard: false)
+    else => tab.store(:local, "mission", "[", is_heard: false)
+  }
+
+  tab.click("New capsule")
+  tab.click(css("#model-freighter"))
   tab.click("Board")
   expect tab.has_text(css(".serial"), "Freighter")
 }

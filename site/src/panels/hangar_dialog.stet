@@ -11,9 +11,6 @@ pub view HangarDialog() {
     <div class="models">
       for model in Model.all { <ModelButton model={model}/> }
     </div>
-    if game.mission.is_under_way() {
-      <p class="warning">"You’ll lose your work on {game.mission.serial.title()}."</p>
-    }
     <footer><button on.click={hangar.close()}>"Cancel"</button></footer>
   </dialog.Dialog>
 }
