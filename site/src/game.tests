@@ -57,6 +57,14 @@ test "an open tab sets a forged save aside, and plays on with the mission that i
   expect (tab.copied() else "").ends_with("/?capsule=trainer-11")
 }
 
+test "a saved best of 99 stars isn't shown" {
+  tab = player.sit_down()
+  tab.store(:local, "records", `{"stars":{"trainer":99}}`)
+  tab.reload()
+  tab.click("New capsule")
+  expect tab.name_of(css("#model-trainer .best")) == "Best: 0 of 3 stars"
+}
+
 test "a reload keeps how the flight ended" {
   (dead, verdict) = each((8, "Hard dock!"), (1, "Adrift"))
   tab = player.sit_down()
