@@ -1,11 +1,11 @@
 // The mission that's being played. It's kept in the browser, so a reload gives no fuel back.
-import json { Json }
 import storage
 import ./rules/deduction
 import ./rules/diagram { Label }
 import ./rules/flight { Flight }
 import ./rules/hull { NozzleId }
 import ./rules/mission { Mission }
+import ./rules/records { Records }
 import ./rules/shipyard { Model, Serial }
 import ./rules/wiring { Pair }
 
@@ -13,12 +13,7 @@ import ./rules/wiring { Pair }
 const first_serial = Serial { model: :trainer, number: 11 }
 
 live saved = storage.slot("mission", Mission(first_serial), from_text: Mission.from_saved)
-
-// The most stars that each model has earned, by its name.
-data Records { stars: Map<Text, Int> = Map() }
-Records is Json
-
-live records = storage.slot("records", Records {})
+live records = storage.slot("records", Records())
 
 pub live mission = @saved.value
 
@@ -30,7 +25,7 @@ pub live flights = both_flights()
 
 fn both_flights() -> (Flight, Flight)? { (try @mission.flight(), try @mission.rehearsal()) }
 
-pub fn best_stars(model: Model) -> Int { @records.value.stars.get(model.name) else 0 }
+pub fn best_stars(model: Model) -> Int { @records.value.best_stars(model) }
 
 // This replaces nothing if another tab has saved something other than the mission that's left.
 pub fn start(serial: Serial, left: Mission) {
@@ -45,6 +40,6 @@ pub fn give_up() { @saved.change(it => it.give_up()) }
 
 pub fn launch() {
   @saved.change(it => it.launch())
-  (model, stars) = (@mission.serial.model, @mission.stars())
-  @records.change(it => it.stars[model.name] = max(stars, it.stars.get(model.name) else 0))
+  flown = copy @mission
+  @records.change(it => it.note(flown))
 }
