@@ -5,6 +5,7 @@ import ./shipyard { Model }
 
 // `stars` has the most that each model has earned, by its name.
 pub type Records { stars: Map<Text, Int> = Map() }
+  claim every _, best in @stars { 0 <= best <= 3 }
 
 pub Records is Json
 
