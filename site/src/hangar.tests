@@ -167,6 +167,20 @@ test "stars go to the model that earned them" {
   expect tab.name_of(css("#model-trainer .best")) == "Best: 0 of 3 stars"
 }
 
+test "copying out a wiring that was shown doesn't count as a right first flight" {
+  tab = player.sit_down()
+  player.label_all(tab, player.answer, 1)
+  player.dock(tab)
+  tab.click("Give up and see the wiring")
+  tab.visit("/?capsule=trainer-12")
+  tab.visit("/?capsule=trainer-11")
+  player.label_all(tab, player.answer, 8)
+  player.dock(tab)
+  expect tab.texts(css(".stars .earned")) == ["Docked"]
+  tab.click("Next capsule")
+  expect tab.name_of(css("#model-trainer .best")) == "Best: 1 of 3 stars"
+}
+
 test "a damaged link says so" {
   tab = open_tab("/?capsule=tug-1")
   expect tab.is_visible("That link doesn’t name a capsule.") and tab.is_visible("Trainer 11")
