@@ -181,6 +181,38 @@ test "copying out a wiring that was shown doesn't count as a right first flight"
   expect tab.name_of(css("#model-trainer .best")) == "Best: 1 of 3 stars"
 }
 
+test "whatever cost a star, leaving the capsule and coming back doesn't win it again" {
+  (play, stars) = each(("label", 3), ("hint", 2), ("seven tests", 2), ("miss", 1), ("luck", 1))
+  tab = player.sit_down()
+  match play {
+    "label" => player.stick(tab, "A", 1)
+    "hint" => {
+      for letters in ["AB", "AC"] { player.fire(tab, letters) }
+      tab.click("Explain A + C")
+    }
+    "seven tests" => for partner in "BCDEFGH".chars { player.fire(tab, "A{partner}") }
+    "miss" => {
+      player.label_all(tab, player.answer, 1)
+      player.dock(tab)
+      tab.click("Fix the diagram")
+    }
+    else => {
+      player.label_all(tab, "AHECGBDF", 8)
+      player.dock(tab)
+    }
+  }
+
+  // The second time, the player leaves without touching anything.
+  for slug in ["derelict-4", "trainer-11", "derelict-4", "trainer-11"] {
+    tab.visit("/?capsule={slug}")
+    if tab.is_visible("Board") { tab.click("Board") }
+  }
+
+  player.label_all(tab, player.answer, 8)
+  player.dock(tab)
+  expect tab.count(css(".stars .earned")) == stars
+}
+
 test "a damaged link says so" {
   tab = open_tab("/?capsule=tug-1")
   expect tab.is_visible("That link doesn’t name a capsule.") and tab.is_visible("Trainer 11")
