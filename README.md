@@ -23,7 +23,8 @@ It's written in Stet, whose pages are experimental, and has only been tried in C
    see the wiring.
 
 Docking earns a star. A wholly right diagram on the first flight earns a second, and doing that in
-six tests without asking for help earns a third.
+six tests without asking for help earns a third. A capsule that you've left can be played afresh
+from its link, but for two stars at most if you'd fired a test in it, and one if you'd flown it.
 
 There are four models, from the symmetric Trainer to the Derelict, whose diagram has lost its
 figures, and 9,999 numbered capsules of each. Share copies a link to yours. The browser keeps the

@@ -51,6 +51,8 @@ dialog {
   margin: 0 auto 0 0;
   color: var(--amber);
   font: 600 0.9rem/1.3 var(--mono);
+
+  small { display: block; color: var(--dim) }
 }
 
 .masthead h1 {
@@ -161,6 +163,7 @@ button.big {
 
 @media (width < 740px) {
   .cockpit { padding: 12px 8px }
+  .serial:has(small) { width: 100% }
   .panel { padding-inline: 10px }
   .workbench { grid-template-columns: minmax(0, 1fr) }
   .workbench .diagram { grid-area: auto; position: static }

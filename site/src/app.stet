@@ -43,7 +43,14 @@ view Page() {
 view Masthead() {
   <header class="masthead">
     <h1>"Eight Unlabeled Thrusters"</h1>
-    <p class="serial">{game.mission.serial.title()}</p>
+    <p class="serial">
+      {game.mission.serial.title()}
+      if game.mission.star_limit < 3 {
+        <small>
+          " Played before: {game.mission.star_limit.with_noun("star", "stars")} at most"
+        </small>
+      }
+    </p>
     <button
       class="ghost icon"
       aria-label={if sound.is_on { "Mute" } else { "Unmute" }}

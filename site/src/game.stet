@@ -26,10 +26,13 @@ pub live flights = both_flights()
 fn both_flights() -> (Flight, Flight)? { (try @mission.flight(), try @mission.rehearsal()) }
 
 pub fn best_stars(model: Model) -> Int { @records.value.best_stars(model) }
+pub fn freshest(model: Model) -> List<Serial> { @records.value.freshest(model, @mission.serial) }
 
 // This replaces nothing if another tab has saved something other than the mission that's left.
 pub fn start(serial: Serial, left: Mission) {
-  @saved.change(it => if it == left { it = Mission(serial) })
+  @records.change(it => it.note(left))
+  fresh = Mission(serial, star_limit: @records.value.star_limit(serial))
+  @saved.change(it => if it == left { it = fresh })
 }
 
 pub fn fire(pair: Pair) { _ = @saved.change(it => it.fire(pair)) }

@@ -65,6 +65,19 @@ test "a saved best of 99 stars isn't shown" {
   expect tab.name_of(css("#model-trainer .best")) == "Best: 0 of 3 stars"
 }
 
+test "a mission and best stars that were saved with no star limits still load" {
+  tab = player.sit_down()
+  player.fire(tab, "CD")
+  text = tab.stored(:local, "mission") else panic("nothing was saved")
+  expect text.contains(`,"star_limit":3`)
+  tab.store(:local, "mission", text.replace(`,"star_limit":3`, ""))
+  tab.store(:local, "records", `{"stars":{"derelict":2}}`)
+  tab.reload()
+  expect tab.is_visible("Fuel: 14 units") and tab.texts(css(".serial")) == ["Trainer 11"]
+  tab.click("New capsule")
+  expect tab.name_of(css("#model-derelict .best")) == "Best: 2 of 3 stars"
+}
+
 test "a reload keeps how the flight ended" {
   (dead, verdict) = each((8, "Hard dock!"), (1, "Adrift"))
   tab = player.sit_down()

@@ -6,7 +6,7 @@ import widgets/toasts
 import ./bench
 import ./game
 import ./labeling
-import ./rules/shipyard { Model, Serial, highest_number }
+import ./rules/shipyard { Model, Serial }
 
 pub var is_open = false
 
@@ -14,7 +14,8 @@ pub fn open() { @is_open = true }
 pub fn close() { @is_open = false }
 
 pub fn choose(model: Model) {
-  board(Serial { model, number: 1 + Random.below(highest_number) })
+  serials = game.freshest(model)
+  board(serials[Random.below(serials.size)])
 }
 
 action board(serial: Serial) {

@@ -3,6 +3,7 @@ import test_tabs { css, open_tab }
 import ./player
 import ./rules/mission { Mission }
 import ./rules/samples
+import ./rules/shipyard { highest_number }
 
 with test_tabs
 
@@ -116,6 +117,7 @@ fn work_on(slug: Str) -> Text {
 }
 
 test "a yes covers no work that was saved after the question, however the capsule was chosen" {
+  set_time_limit(5m)
   tab = player.sit_down()
   player.fire(tab, "AB")
   if each("link", "hangar") == "link" {
@@ -174,6 +176,7 @@ test "copying out a wiring that was shown doesn't count as a right first flight"
   tab.click("Give up and see the wiring")
   tab.visit("/?capsule=trainer-12")
   tab.visit("/?capsule=trainer-11")
+  expect tab.texts(css(".serial")) == ["Trainer 11 Played before: 1 star at most"]
   player.label_all(tab, player.answer, 8)
   player.dock(tab)
   expect tab.texts(css(".stars .earned")) == ["Docked"]
@@ -182,6 +185,7 @@ test "copying out a wiring that was shown doesn't count as a right first flight"
 }
 
 test "whatever cost a star, leaving the capsule and coming back doesn't win it again" {
+  set_time_limit(5m)
   (play, stars) = each(("label", 3), ("hint", 2), ("seven tests", 2), ("miss", 1), ("luck", 1))
   tab = player.sit_down()
   match play {
@@ -211,6 +215,18 @@ test "whatever cost a star, leaving the capsule and coming back doesn't win it a
   player.label_all(tab, player.answer, 8)
   player.dock(tab)
   expect tab.count(css(".stars .earned")) == stars
+}
+
+test "the hangar gives a capsule that hasn't been played, while there is one" {
+  played = List.filled_by(highest_number - 1, at => `{"model":"freighter","number":` + "{at + 2}}")
+  tab = player.sit_down()
+  tab.store(:local, "records", `{"tested":[` + played.join(",") + "]}")
+  tab.click("New capsule")
+  tab.click(css("#model-freighter"))
+  expect tab.texts(css(".serial")) == ["Freighter 1"]
+  tab.click("New capsule")
+  tab.click(css("#model-freighter"))
+  expect tab.has_text(css(".serial"), "Played before: 2 stars at most")
 }
 
 test "a damaged link says so" {

@@ -14,6 +14,7 @@ pub const test_cost = 2
 // This many tests are enough for any capsule.
 pub const par = 6
 
+pub type StarLimit = Int where 1 <= it <= 3
 pub type Stage = working | missed | docked | given_up
 pub type Refusal = launched | already_tested | out_of_fuel
 
@@ -27,6 +28,8 @@ pub type Mission {
   pub readonly hints: List<Pair> = [],
   pub readonly has_missed: Bool = false,
   pub readonly stage: Stage = :working,
+  // This is lower if the player has tested or flown the same capsule before.
+  pub readonly star_limit: StarLimit = 3,
 }
   // Every test has been paid for in whole units, and the tank is never overdrawn.
   claim @fuel >= 0 and @fuel == @serial.model.tank - test_cost * @readings.size
@@ -52,6 +55,7 @@ pub type Mission {
   claim every method {
     every pair in old @hints { @hints.has(pair) }
   }
+  claim every method { @star_limit == old @star_limit }
   // Once the player may have seen the wiring, nothing changes at all.
   claim every method {
     if old @answer() is not none { identical(self, old self) }
@@ -63,12 +67,12 @@ pub type Mission {
 
 pub Mission is Json
 
-pub fn Mission.new(serial: Serial) -> Mission {
-  claim result.serial == serial and result.is_genuine()
+pub fn Mission.new(serial: Serial, star_limit: StarLimit = 3) -> Mission {
+  claim result.serial == serial and result.star_limit == star_limit and result.is_genuine()
   claim result.stage == :working and not result.has_missed and result.diagram == Diagram()
   claim result.readings.is_empty() and result.hints.is_empty()
 
-  Mission { serial, capsule: shipyard.build(serial), fuel: serial.model.tank }
+  Mission { serial, capsule: shipyard.build(serial), fuel: serial.model.tank, star_limit }
 }
 
 // Saved text may have been changed by hand. Decoding it tests the claims on the mission's types,
@@ -249,13 +253,13 @@ pub fn Mission.stars(self) -> Int {
   }
 
   claim 0 <= result <= 3 and (result >= 1) == (@stage == :docked)
-  claim (result >= 2) == (result >= 1 and is_right and not @has_missed)
-  claim (result == 3) == (result >= 2 and @readings.size <= 6 and @hints.is_empty())
+  claim (result >= 2) == (result >= 1 and is_right and not @has_missed and @star_limit >= 2)
+  claim (result == 3)
+    == (result >= 2 and @readings.size <= 6 and @hints.is_empty() and @star_limit == 3)
 
   if @stage != :docked { return 0 }
   if @has_missed or @diagram.finished() != @capsule.wiring { return 1 }
-  if @readings.size > par or not @hints.is_empty() { return 2 }
-  3
+  min(@star_limit, if @readings.size > par or not @hints.is_empty() { 2 } else { 3 })
 }
 
 // Two missions on the workbench that differ only in their numbers and their real wirings, both of

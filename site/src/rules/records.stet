@@ -1,11 +1,20 @@
 // What's remembered from one mission to the next.
 import json { Json }
-import ./mission { Mission }
-import ./shipyard { Model }
+import ./mission { Mission, StarLimit }
+import ./shipyard { Model, Serial, highest_number }
 
-// `stars` has the most that each model has earned, by its name.
-pub type Records { stars: Map<Text, Int> = Map() }
+pub type Records {
+  // The most that each model has earned, by its name.
+  stars: Map<Text, Int> = Map(),
+  // The capsules that the player has fired a test in, and those that they've launched.
+  tested: Set<Serial> = Set(),
+  flown: Set<Serial> = Set(),
+}
   claim every _, best in @stars { 0 <= best <= 3 }
+  // A star that's been lost on a capsule stays lost.
+  claim every method {
+    every serial: Serial { @star_limit(serial) <= old @star_limit(serial) }
+  }
 
 pub Records is Json
 
@@ -17,12 +26,43 @@ pub fn Records.best_stars(self, model: Model) -> Int {
   @stars.get(model.name) else 0
 }
 
+// The most stars that a new mission in this capsule can earn. Only one flight is the first, and
+// tests that came from another tank can't be counted toward par.
+pub fn Records.star_limit(self, serial: Serial) -> StarLimit {
+  if @flown.has(serial) { 1 } else if @tested.has(serial) { 2 } else { 3 }
+}
+
+// The hangar draws from these: the capsules with the most stars left, but not the current one.
+pub fn Records.freshest(self, model: Model, current: Serial) -> List<Serial> {
+  others = List
+    .filled_by(highest_number, at => Serial { model, number: at + 1 })
+    .filter(serial => serial != current)
+  most = others.map(serial => @star_limit(serial)).max()
+  others.filter(serial => most == @star_limit(serial))
+}
+
 pub fn Records.note(edit self, mission: Mission) {
   claim every model: Model {
     earned = if model == mission.serial.model { mission.stars() } else { 0 }
     @best_stars(model) == max(earned, old @best_stars(model))
   }
 
-  flown = mission.serial.model
-  @stars[flown.name] = max(mission.stars(), @best_stars(flown))
+  spec was = old @star_limit(mission.serial)
+  claim @star_limit(mission.serial)
+    == if mission.has_missed or mission.answer() is not none {
+      1
+    } else if mission.fuel < mission.serial.model.tank {
+      min(2, was)
+    } else {
+      was
+    }
+
+  claim every other: Serial {
+    other == mission.serial or @star_limit(other) == old @star_limit(other)
+  }
+
+  serial = mission.serial
+  @stars[serial.model.name] = max(mission.stars(), @best_stars(serial.model))
+  if not mission.readings.is_empty() { _ = @tested.add(serial) }
+  if mission.has_missed or mission.stage != :working { _ = @flown.add(serial) }
 }
