@@ -47,6 +47,17 @@ test "a label is dragged to a nozzle, on to another, and off the diagram" {
   expect tab.count(css(".tape[aria-pressed=true]")) == 0
 }
 
+test "the dead tag stays on its nozzle when a press on its lower half slips" {
+  tab = player.sit_down()
+  stick(tab, "DEAD", 2)
+  box = tab.bounding_box("Label DEAD")
+  tab.point_at("Label DEAD", box.width / 2.0, box.height * 0.7)
+  tab.pointer_down()
+  tab.point_at("Label DEAD", box.width / 2.0 + 8.0, box.height * 0.7)
+  tab.pointer_up()
+  expect labels_on(tab, 2) == ["DEAD"]
+}
+
 test "a drag that's interrupted leaves the label where it was" {
   tab = player.sit_down()
   stick(tab, "G", 4)
