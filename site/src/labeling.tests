@@ -58,6 +58,23 @@ test "the dead tag stays on its nozzle when a press on its lower half slips" {
   expect labels_on(tab, 2) == ["DEAD"]
 }
 
+test "every label on the diagram lies within the callout that takes its nozzle's drops" {
+  tab = player.sit_down()
+  player.label_all(tab, player.answer, 3)
+  for width in [320, 740, 1079, 1080, 1920] {
+    tab.resize(width, 1000)
+    for nozzle in 1..=8 {
+      callout = tab.bounding_box(css("#callout-{nozzle}"))
+      tapes = tab.bounding_boxes(css("#callout-{nozzle} .tape"))
+      expect tapes.size == if nozzle == 3 { 2 } else { 1 }
+      for tape in tapes {
+        expect tape.x >= callout.x and tape.x + tape.width <= callout.x + callout.width
+        expect tape.y >= callout.y and tape.y + tape.height <= callout.y + callout.height
+      }
+    }
+  }
+}
+
 test "a drag that's interrupted leaves the label where it was" {
   tab = player.sit_down()
   stick(tab, "G", 4)
