@@ -110,7 +110,7 @@
   rotate: -2deg;
 
   &.dead {
-    inset: auto 2.5cqw -2.2cqw;
+    inset: auto 2.5cqw 1cqw;
     height: 6cqw;
     font-size: 3.4cqw;
     rotate: -6deg;
