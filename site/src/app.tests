@@ -30,6 +30,21 @@ test "both screens fit a phone, and the flight begins in view" {
   expect not tab.overflows_horizontally(css("html"))
 }
 
+fn is_focus_in_view(tab: BrowserTab, window_height: Int) -> Bool {
+  box = tab.bounding_box(css(":focus"))
+  0.0 <= box.y + box.height / 2.0 <= F64(window_height)
+}
+
+test "in a short window, tabbing to Dock brings it into view" {
+  tab = player.sit_down()
+  player.label_all(tab, player.answer, 8)
+  tab.resize(840, 390)
+  tab.focus("Mute")
+  tab.focus("Label DEAD")
+  tab.press("tab")
+  expect tab.is_focused("Dock by this diagram") and is_focus_in_view(tab, 390)
+}
+
 // The center of mass is at (260, 235) in the drawing, and a square is 42 across.
 fn ink_at(tab: BrowserTab, right: F64, ahead: F64) -> TestColor {
   player.color_at(tab, "#blueprint", (260.0 + 42.0 * right) / 520.0, (235.0 - 42.0 * ahead) / 470.0)
