@@ -45,6 +45,20 @@ test "in a short window, tabbing to Dock brings it into view" {
   expect tab.is_focused("Dock by this diagram") and is_focus_in_view(tab, 390)
 }
 
+test "each control comes into view as it's tabbed to, whatever the window's shape" {
+  set_time_limit(5m)
+  (width, height) = each((360, 560), (740, 340), (768, 900), (960, 470), (1079, 690), (1280, 400))
+  tab = player.sit_down()
+  player.fire(tab, "AB")
+  tab.click("Or guess the rest")
+  tab.resize(width, height)
+  tab.focus("Mute")
+  while not tab.is_focused("Dock by this diagram") {
+    tab.press("tab")
+    expect is_focus_in_view(tab, height)
+  }
+}
+
 // The center of mass is at (260, 235) in the drawing, and a square is 42 across.
 fn ink_at(tab: BrowserTab, right: F64, ahead: F64) -> TestColor {
   player.color_at(tab, "#blueprint", (260.0 + 42.0 * right) / 520.0, (235.0 - 42.0 * ahead) / 470.0)
