@@ -148,10 +148,14 @@ button.big {
   &.zero { color: var(--dim) }
 }
 
-/* On a tablet, the diagram stays in view beside the other two panels. */
+/* On a tablet, the diagram stays in view beside the other two panels, if all of it fits. */
 @media (width < 1080px) {
   .workbench { grid-template-columns: minmax(0, 37fr) minmax(0, 52fr) }
-  .workbench .diagram { grid-area: 1 / 2 / 3 / 3; position: sticky; top: 14px; align-self: start }
+  .workbench .diagram { grid-area: 1 / 2 / 3 / 3; align-self: start }
+
+  @media (height >= 750px) {
+    .workbench .diagram { position: sticky; top: 14px }
+  }
 }
 
 @media (width < 900px) {
