@@ -78,6 +78,14 @@ test "a mission and best stars that were saved with no star limits still load" {
   expect tab.name_of(css("#model-derelict .best")) == "Best: 2 of 3 stars"
 }
 
+test "the player is told when their mission can't be read" {
+  tab = player.sit_down()
+  player.fire(tab, "CD")
+  tab.store(:local, "mission", "[")
+  tab.reload()
+  expect tab.is_visible("Your saved mission couldn’t be read.")
+}
+
 test "a reload keeps how the flight ended" {
   (dead, verdict) = each((8, "Hard dock!"), (1, "Adrift"))
   tab = player.sit_down()
