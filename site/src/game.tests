@@ -86,6 +86,19 @@ test "the player is told when their mission can't be read" {
   expect tab.is_visible("Your saved mission couldn’t be read.")
 }
 
+test "whichever save is set aside, an open tab and a new one both say so, and not before" {
+  (key, what) = each(("mission", "mission"), ("records", "stars"))
+  notice = "Your saved {what} couldn’t be read."
+  tab = player.sit_down()
+  tab.click("Or guess the rest")
+  player.dock(tab)
+  tab.reload()
+  expect not tab.is_visible(notice)
+  text = tab.stored(:local, key) else panic("nothing was saved")
+  tab.store(:local, key, text.first_bytes(text.size / 2))
+  expect tab.is_visible(notice) and player.sit_down().is_visible(notice)
+}
+
 test "a reload keeps how the flight ended" {
   (dead, verdict) = each((8, "Hard dock!"), (1, "Adrift"))
   tab = player.sit_down()
