@@ -1,5 +1,6 @@
 // The mission that's being played. It's kept in the browser, so a reload gives no fuel back.
 import storage
+import widgets/toasts
 import ./rules/deduction
 import ./rules/diagram { Label }
 import ./rules/flight { Flight }
@@ -14,6 +15,18 @@ const first_serial = Serial { model: :trainer, number: 11 }
 
 live saved = storage.slot("mission", Mission(first_serial), from_text: Mission.from_saved)
 live records = storage.slot("records", Records())
+
+task report_unreadable_mission {
+  run while @saved.is_unreadable
+
+  toasts.show("Your saved mission couldn’t be read.", kind: :warning)
+}
+
+task report_unreadable_records {
+  run while @records.is_unreadable
+
+  toasts.show("Your saved stars couldn’t be read.", kind: :warning)
+}
 
 pub live mission = @saved.value
 
