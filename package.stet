@@ -5,5 +5,10 @@ limits site
   may connect to self
   // A capsule that's built from a serial number has its real wiring, which no view may work out.
   only site/src/rules/mission may use site/src/rules/shipyard.build
+  // Nor may one read it from the saved text.
+  only site/src/game, site/src/sound may use Storage
+  only site/src/game, site/src/sound may use json.encode, json.encode_to, json.encode_deep, json.encode_deep_to, json.encode_raw, json.any_encode
+  // Nor play a copy of the mission. Add a question here only once the proof of secrecy covers it.
+  only site/src/game, site/src/rules/ may use site/src/rules/mission.stet except site/src/rules/mission.Mission.answer, site/src/rules/mission.Mission.hull, site/src/rules/mission.Mission.is_under_way, site/src/rules/mission.Mission.reading_for, site/src/rules/mission.Mission.refusal, site/src/rules/mission.Mission.stars
 
 ui site/
