@@ -25,7 +25,9 @@ pub fn Capsule.fire(self, pair: Pair) -> Reading {
 }
 
 pub proof fn no_two_switches_read_alike(capsule: Capsule, one: Switch, other: Switch) {
-  claim if one != other { capsule.effect_of(one) != capsule.effect_of(other) }
+  claim if one != other {
+    any dial: Instrument { capsule.effect_of(one).on(dial) != capsule.effect_of(other).on(dial) }
+  }
 }
 
 pub proof fn only_the_dead_nozzle_does_nothing(capsule: Capsule, switch: Switch) {
