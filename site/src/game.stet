@@ -57,5 +57,9 @@ pub fn give_up() { @saved.change(it => it.give_up()) }
 pub fn launch() {
   @saved.change(it => it.launch())
   flown = copy @mission
+  if flown.stage == :working and flown.drawn() is not none {
+    panic("the autopilot has a plan for every finished diagram")
+  }
+
   @records.change(it => it.note(flown))
 }

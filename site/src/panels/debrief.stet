@@ -48,7 +48,7 @@ view Stars() {
 }
 
 view Answer(answer: Wiring, nozzle: NozzleId) {
-  drawn = game.mission.diagram.finished() else return
+  drawn = game.mission.diagram.finished() else panic("only a finished diagram is flown")
   (real, guess) = (labels_on(answer, nozzle), labels_on(drawn, nozzle))
 
   <li class.wrong={real != guess}>
