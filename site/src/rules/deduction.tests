@@ -1,4 +1,5 @@
 import ./samples { in_order, pair, symmetric_capsule }
+import ./shipyard { Serial }
 
 test "a reading may have one cause or several" {
   hull = Hull.symmetric()
@@ -40,4 +41,20 @@ test "the count agrees with trying every wiring" {
   }
 
   for at, count in survivors { expect count_wirings(real.hull, readings[..at + 1]) == count }
+}
+
+test "on any capsule, the next test's possible readings divide the wirings between them" (
+  serial: Serial,
+  fired: List<Pair>,
+  next: Pair,
+) {
+  real = shipyard.build(serial)
+  readings = fired.map(earlier => real.fire(earlier))
+  effects = real.hull.nozzles.map(nozzle => nozzle.effect()) + [Effect {}]
+  var total = 0
+  for effect in Set.of(effects.flat_map(one => effects.map(other => one.plus(other)))) {
+    total += count_wirings(real.hull, readings + [Reading { pair: next, effect }])
+  }
+
+  expect total >= 1 and total == count_wirings(real.hull, readings)
 }
