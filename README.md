@@ -11,6 +11,19 @@ It's written in Stet, whose pages are experimental, and has only been tried in C
     stet prove
     stet release        # writes site/dist, to be served at the top of a site
 
+## Questions for the owner
+
+- **Should a flight cost fuel?** After a miss the player may fly again without limit, and each flight
+  shows which nozzles really fired. That gets round the few tests, at the price of two stars. The
+  alternative is one flight for each capsule.
+- **Should a capsule that's been left start afresh?** Its link gives a full tank, for fewer stars.
+  The alternative is to keep every mission, and resume it.
+- **Should a wrong diagram ever dock?** It does, for one star, when no burn depends on the mistake.
+  The alternative is a flight that uses each nozzle alone.
+- **Does cheating outside the page matter?** The browser's storage has the real wiring, putting back
+  an older save refunds fuel, and a second browser knows nothing of the first. Only a server could
+  stop those.
+
 ## How to play
 
 1. **Flip two switches and fire.** Three dials show the sum of the two nozzles' sideways push,
@@ -28,7 +41,8 @@ from its link, but for two stars at most if you'd fired a test in it, and one if
 
 There are four models, from the symmetric Trainer to the Derelict, whose diagram has lost its
 figures, and 9,999 numbered capsules of each. Share copies a link to yours. The browser keeps the
-mission and your best stars.
+mission, your best stars and which capsules you've played. Leaving a mission that has work in it
+asks first.
 
 ## The rules, and what's proved
 
@@ -55,7 +69,12 @@ The rules are in site/src/rules. These are proved:
 - **A saved mission is loaded only if its capsule is its serial number's, and its stage is true.**
   It can say "docked" only if its diagram is finished and docks, and "missed" or "given up" only if
   that's finished and doesn't. Honest play never leads to a mission that fails this check.
-- **The stars are given just as "How to play" says above.**
+- **A mission's stars are given as "How to play" says above,** up to the limit that it began with.
+  Recording a mission lowers its capsule's limit as described there, and no other's, and no limit
+  ever rises. A model's best is the most that's been recorded for it, from 0 to 3.
+- **No handler starts a new mission unless it has found no work, or the player has said yes to a
+  question.** Any spent fuel or placed label counts as work, until the wiring is shown. That the
+  check and the question are about the very mission that's replaced is only tested.
 - **Ground control lists every way that two nozzles could give a reading,** and no others, so the
   real one is among them. The log's prediction matches a test if its letters and the DEAD tag are
   right.
@@ -64,17 +83,18 @@ Where the proofs stop:
 
 - They're about the rules, and not about what the page draws or which rule it calls. They assume
   that the code returns, without a number overflowing or the shipyard searching forever.
-- The proof of secrecy lists the mission's questions and steps by name, at the end of mission.stet,
-  so a new one has to be added there. The serial number fixes the wiring too, and package.stet stops
-  any module but the mission from building a capsule from one. Nothing stops a view from digging the
-  wiring out of the saved text, or from launching a copy of the mission.
+- The proof of secrecy lists the mission's questions and steps by name, at the end of mission.stet.
+  package.stet stops a view from calling any other method, playing a copy of the mission, building a
+  capsule from its serial number or reading the saved text. game.stet and the rules could still pass
+  the wiring on, as could a new public field.
 - A save that's edited into another that's consistent is accepted, as when a reading is erased and
-  its fuel put back. The saved best stars aren't checked.
+  its fuel put back, or a best of one star is made three.
 
 These are checked as the page runs:
 
-- A saved mission, each time that it's read. One that breaks a rule is set aside. An open tab plays
-  on with the mission that it had, and a new one starts on the first Trainer.
+- The saved mission and stars, each time that they're read. A save that breaks a rule is set aside,
+  and the player is told. An open tab plays on with the mission that it had, and a new one starts on
+  the first Trainer.
 - A random hull, as it's built, to see that the autopilot has a plan whichever nozzle is tagged as
   dead. A test does that for the Trainer's.
 
@@ -87,8 +107,9 @@ These are only tested:
 - The flight itself: that a right diagram docks, that the green outline always does, and when a
   wrong diagram crashes or drifts.
 - That a mission reads back from its saved text.
-- The count of possible wirings, when the log says "clash", the best stars for each model, and the
-  warning before work is lost.
+- The count of possible wirings, and when the log says "clash".
+- That the page records each mission that's flown or left, and starts the next with its capsule's
+  limit, and that the hangar draws a capsule that hasn't been played.
 - All that the page shows and does, including sample pixels of each drawing, and that two wirings
   which read alike look alike. The tests run the sounds' code, but nobody has listened to them.
 
@@ -99,8 +120,6 @@ These are only tested:
 - The autopilot has no sensors, and has its own fuel. So a wrong diagram can dock by luck, as when
   it swaps two nozzles that only ever fire together.
 - Ground control explains a Trainer's first test unasked, and that costs no star.
-- The real wiring is saved in the browser, where a determined player could read it. One who has seen
-  a capsule's wiring can also board another, and then start the first afresh from its link.
 
 ## The code
 
