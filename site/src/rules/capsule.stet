@@ -26,7 +26,9 @@ pub fn Capsule.fire(self, pair: Pair) -> Reading {
 
 pub proof fn no_two_switches_read_alike(capsule: Capsule, one: Switch, other: Switch) {
   claim if one != other {
-    any dial: Instrument { capsule.effect_of(one).on(dial) != capsule.effect_of(other).on(dial) }
+    any dial: Instrument {
+      capsule.effect_of(one).on(dial) != capsule.effect_of(other).on(dial)
+    }
   }
 }
 
