@@ -11,19 +11,6 @@ It's written in Stet, whose pages are experimental, and has only been tried in C
     stet prove
     stet release        # writes site/dist, to be served at the top of a site
 
-## Questions for the owner
-
-- **Should a flight cost fuel?** After a miss the player may fly again without limit, and each flight
-  shows which nozzles really fired. That gets round the few tests, at the price of two stars. The
-  alternative is one flight for each capsule.
-- **Should a capsule that's been left start afresh?** Its link gives a full tank, for fewer stars.
-  The alternative is to keep every mission, and resume it.
-- **Should a wrong diagram ever dock?** It does, for one star, when no burn depends on the mistake.
-  The alternative is a flight that uses each nozzle alone.
-- **Does cheating outside the page matter?** The browser's storage has the real wiring, putting back
-  an older save refunds fuel, and a second browser knows nothing of the first. Only a server could
-  stop those.
-
 ## How to play
 
 1. **Flip two switches and fire.** Three dials show the sum of the two nozzles' sideways push,
@@ -39,10 +26,26 @@ Docking earns a star. A wholly right diagram on the first flight earns a second,
 six tests without asking for help earns a third. A capsule that you've left can be played afresh
 from its link, but for two stars at most if you'd fired a test in it, and one if you'd flown it.
 
-There are four models, from the symmetric Trainer to the Derelict, whose diagram has lost its
-figures, and 9,999 numbered capsules of each. Share copies a link to yours. The browser keeps the
-mission, your best stars and which capsules you've played. Leaving a mission that has work in it
-asks first.
+There are five models, and 9,999 numbered capsules of each. They run from the symmetric Trainer to
+the Derelict, whose diagram has lost its figures, and then the Lifeboat. Share copies a link to
+yours. The browser keeps the mission, your best stars and which capsules you've played. Leaving a
+mission that has work in it asks first.
+
+### The Lifeboat
+
+Its tests have to be planned. These rules take the place of the 2 units and the six tests above.
+
+- **Its number fixes a chart of the 28 pairs.** Six are locked, and each of the others costs from 1
+  to 5 units. The autopilot ignores both. Pressing a pair flips its switches, and never fires.
+- **A pair that's locked or too dear is refused,** with the reason. Any other may be fired, and no
+  test is left only when no unfired, unlocked pair can be paid for.
+- **A survey** is six unlocked pairs that link the switches into two groups of four, such as AB BC CD
+  and EF EG EH. **Par** is the cheapest survey's price, and the tank holds par plus 4. Good planning
+  never needs luck: every survey at par leaves exactly one wiring.
+- **The third star** needs the fuel spent to be par or less. One cheapest survey is shown once you've
+  docked or given up.
+- **A save is set aside** if its chart isn't its number's, its log has a locked pair, or its fuel
+  doesn't match its log.
 
 ## The rules, and what's proved
 
@@ -117,8 +120,13 @@ These are only tested:
 
 - The diagram shows where the nozzles are and how they point, so a label on a nozzle gives its
   switch both a position and a direction.
-- The autopilot has no sensors, and has its own fuel. So a wrong diagram can dock by luck, as when
-  it swaps two nozzles that only ever fire together.
+- Flights are free, since the autopilot has its own fuel. After a miss the player may fly again
+  without limit, and see which nozzles really fire, at the price of two stars.
+- The autopilot has no sensors. A wrong diagram may dock, for one star, as when it swaps two nozzles
+  that only ever fire together.
+- A capsule that's been left starts afresh, with a full tank, for fewer stars.
+- Cheating outside the page doesn't matter. The browser's storage has the real wiring, a save that's
+  edited consistently is accepted, and a second browser knows nothing of the first.
 - Ground control explains a Trainer's first test unasked, and that costs no star.
 
 ## The code
