@@ -108,3 +108,25 @@ test "a reload keeps how the flight ended" {
   tab.click("Skip to the end")
   expect tab.is_visible(verdict)
 }
+
+// The page saved these when it had four models.
+const old_mission: Str = embed "old_saves/mission.json"
+const old_records: Str = embed "old_saves/records.json"
+
+test "a mission, best stars and played capsules from before the Lifeboat load with nothing lost" {
+  tab = player.sit_down()
+  tab.store(:local, "mission", old_mission)
+  tab.store(:local, "records", old_records)
+  tab.reload()
+  expect tab.count(css(".toast")) == 0
+  expect tab.texts(css(".serial")) == ["Trainer 11"] and tab.is_visible("Fuel: 14 units")
+  expect tab.texts(css(".log tbody tr")) == ["A + B −1 −1 −2 –"]
+  expect player.labels_on(tab, 2) == ["A", "DEAD"]
+  tab.click("New capsule")
+  expect tab.name_of(css("#model-freighter .best")) == "Best: 2 of 3 stars"
+  tab.visit("/?capsule=freighter-1")
+  tab.click("Board")
+  expect tab.texts(css(".serial")) == ["Freighter 1 Played before: 1 star at most"]
+  tab.visit("/?capsule=prototype-5")
+  expect tab.texts(css(".serial")) == ["Prototype 5 Played before: 2 stars at most"]
+}
