@@ -22,6 +22,19 @@ pub fn Pair.between(one: Switch, other: Switch) -> Pair? {
   none
 }
 
+// These go A + B, A + C, B + C, A + D and so on.
+pub const all_pairs: List<Pair> =
+  Switch.all.flat_map(second => Switch.all[..Int(second)].map(first => Pair { first, second }))
+
+pub const pair_count = 28
+
+// Where the pair comes in `all_pairs`.
+pub fn Pair.index(self) -> Int {
+  claim 0 <= result < pair_count and all_pairs[result] == self
+
+  Int(@second) * (Int(@second) - 1) / 2 + Int(@first)
+}
+
 pub fn Pair.name(self) -> Text { "{@first.letter} + {@second.letter}" }
 pub fn Pair.has(self, switch: Switch) -> Bool { @first == switch or @second == switch }
 
