@@ -65,4 +65,5 @@ table briefing(model: Model) -> Str {
   :freighter => "This one was built around its cargo, so the two sides don’t match. Check the diagram before you spend any fuel."
   :prototype => "A slanted nozzle pushes two ways at once. Six tests are enough: fire one switch with three partners, and then do the same with the other four."
   :derelict  => "The figures have faded. A nozzle pushes 1 away from where it points, and spins by its lever arm: the squares between its line and the center. A slanted one acts as two straight ones."
+  :lifeboat  => "Each pair has its own price here, and six are locked. Plan a survey: six open pairs that link the switches into two groups of four. Any survey finds the wiring, and par is the price of the cheapest."
 }

@@ -82,7 +82,7 @@ view Fuel() {
   <div class="fuel">
     <p>"Fuel: {@fuel} units"</p>
     <div class="tank">
-      for unit in 0..game.mission.serial.model.tank { <span class.full={unit < @fuel}></span> }
+      for unit in 0..game.mission.tank() { <span class.full={unit < @fuel}></span> }
     </div>
     <p>"{(@fuel / test_cost).with_noun("test", "tests")} left"</p>
   </div>

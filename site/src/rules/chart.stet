@@ -8,64 +8,77 @@ pub const highest_price = 5
 
 pub type Price = Int where 1 <= it <= highest_price
 
-// `prices` is in the order of `all_pairs`, with none for a pair that's locked.
-pub type Chart { prices: List<Price?> }
-  claim @prices.size == pair_count and @prices.count(price => price is none) == lock_count
+// These are in the order of `all_pairs`, with none for a pair that's locked.
+type Prices = List<Price?> where it.size == pair_count
+
+pub type Chart { prices: Prices }
+  claim @prices.count(price => price is none) == lock_count
+  // Every chart has a survey.
+  claim search(@prices) is not none
 
 pub Chart is Json
 
-// This is none unless it covers every pair, and locks just six.
-pub fn Chart.from_prices(prices: [Price?]) -> Chart? {
-  if prices.size != pair_count or prices.count(price => price is none) != lock_count { return none }
+// This is none unless it covers every pair, locks just six, and has a survey.
+pub fn Chart.from_prices(listed: List<Price?>) -> Chart? {
+  prices = try Prices.of(listed)
+  if prices.count(price => price is none) != lock_count or search(prices) is none { return none }
   Chart { prices }
 }
 
 // This is none if the pair is locked.
 pub fn Chart.price_of(self, pair: Pair) -> Price? { @prices[pair.index()] }
 
-fn Chart.group_price(self, group: Group) -> Int? {
-  (try @price_of(group.first)) + (try @price_of(group.second)) + (try @price_of(group.third))
-}
-
-fn Chart.survey_price(self, survey: Survey) -> Int? {
-  (try @group_price(survey.one)) + (try @group_price(survey.other))
-}
-
 pub fn Chart.par(self) -> Int {
-  claim @cheapest_survey().links_all() and @survey_price(@cheapest_survey()) == result
+  claim @cheapest_survey().links_all() and survey_price(@prices, @cheapest_survey()) == result
   claim every rival: Survey {
-    if rival.links_all() and @survey_price(rival) is some(price) { result <= price }
+    if rival.links_all() and survey_price(@prices, rival) is some(price) { result <= price }
   }
 
-  @survey_price(@cheapest_survey()) else panic("a survey has no locked pair")
+  @cheapest().1
 }
 
-// Tries each way to halve the switches, linking each half as cheaply as it can be.
-pub fn Chart.cheapest_survey(self) -> Survey {
+pub fn Chart.cheapest_survey(self) -> Survey { @cheapest().0 }
+
+fn Chart.cheapest(self) -> (Survey, Int) { search(@prices) else panic("every chart has a survey") }
+
+fn group_price(prices: Prices, group: Group) -> Int? {
+  (try prices[group.first.index()])
+    + (try prices[group.second.index()])
+    + (try prices[group.third.index()])
+}
+
+spec fn survey_price(prices: Prices, survey: Survey) -> Int? {
+  (try group_price(prices, survey.one)) + (try group_price(prices, survey.other))
+}
+
+// A cheapest survey, with its price. This tries each way to halve the switches, and links each half
+// as cheaply as it can.
+fn search(prices: Prices) -> (Survey, Int)? {
   var cheapest: (Survey, Int)? = none
   for bits in 0..128 {
     half = u8(bits)
     if half.count_ones() != 4 { continue }
-    one = @cheapest_group(half) else continue
-    other = @cheapest_group(~half) else continue
-    price = one.1 + other.1
+    (one, one_price) = cheapest_group(prices, half) else continue
+    (other, other_price) = cheapest_group(prices, ~half) else continue
+    price = one_price + other_price
     if cheapest is some((_, least)) and least <= price { continue }
-    cheapest = (Survey { one: one.0, other: other.0 }, price)
+    cheapest = (Survey { one, other }, price)
   }
 
-  // Any 22 pairs include a chain through all eight switches, which can be cut in the middle.
-  (cheapest else panic("six locks always leave a survey")).0
+  cheapest
 }
 
 // The cheapest three pairs that link these four switches, with their price.
-fn Chart.cheapest_group(self, half: Switches) -> (Group, Int)? {
+fn cheapest_group(prices: Prices, half: Switches) -> (Group, Int)? {
+  claim if result is some((group, price)) { group_price(prices, group) == price }
+
   inside = all_pairs.filter(pair => (switches_of(pair) & ~half) == 0)
   var cheapest: (Group, Int)? = none
   for first in inside {
     for second in inside {
       for third in inside {
         group = Group { first, second, third }
-        price = @group_price(group) else continue
+        price = group_price(prices, group) else continue
         if cheapest is some((_, least)) and least <= price { continue }
         if group.links_four() { cheapest = (group, price) }
       }

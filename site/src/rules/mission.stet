@@ -2,21 +2,26 @@
 import json { Json }
 import ./autopilot { Burn }
 import ./capsule { Capsule, Reading }
+import ./chart { Chart }
 import ./diagram { Diagram, Label, keeps_other_labels }
 import ./flight { Flight, Outcome }
 import ./hull { Hull, NozzleId }
-import ./shipyard { Serial }
-import ./wiring { Pair, Switch, Wiring }
+import ./shipyard { Model, Serial }
+import ./wiring { Pair, Switch, Wiring, all_pairs }
 
-// A unit for each switch. The dead nozzle costs the same, or the gauge would give it away.
+// With no chart, it's a unit for each switch. The dead nozzle costs the same, or the gauge would
+// give it away.
 pub const test_cost = 2
 
 // This many tests are enough for any capsule.
-pub const par = 6
+const enough_tests = 6
+
+// What a Lifeboat's tank holds beyond its par.
+const spare_fuel = 4
 
 pub type StarLimit = Int where 1 <= it <= 3
 pub type Stage = working | missed | docked | given_up
-pub type Refusal = launched | already_tested | out_of_fuel
+pub type Refusal = launched | already_tested | locked | out_of_fuel
 
 pub type Mission {
   pub readonly serial: Serial,
@@ -30,21 +35,29 @@ pub type Mission {
   pub readonly stage: Stage = :working,
   // This is lower if the player has tested or flown the same capsule before.
   pub readonly star_limit: StarLimit = 3,
+  pub readonly chart: Chart? = none,
 }
-  // Every test has been paid for in whole units, and the tank is never overdrawn.
-  claim @fuel >= 0 and @fuel == @serial.model.tank - test_cost * @readings.size
+  claim (@chart is not none) == (@serial.model == :lifeboat)
+  // No locked pair is ever tested.
+  claim every reading in @readings { price_on(@chart, reading.pair) is not none }
+  // Every test has been paid for at its price, and the tank is never overdrawn.
+  claim @fuel >= 0
+    and @fuel
+      == full_tank(@serial.model, @chart)
+        - @readings.sum(reading => price_on(@chart, reading.pair) else 0)
   // The instruments never lie.
   claim every reading in @readings { reading == @capsule.fire(reading.pair) }
   // No fuel is spent on a pair that has been fired already.
-  // allow(slow-guard): the tank holds at most eight tests.
+  // allow(slow-guard): there are only 28 pairs.
   claim every later in 0..@readings.size {
     every earlier in 0..later { @readings[earlier].pair != @readings[later].pair }
   }
   // Only a finished diagram is ever flown, and a miss is always on the record.
   claim @stage == :working or @diagram.is_finished()
   claim if @stage is :missed | :given_up { @has_missed }
-  // No step changes the puzzle: its nozzles, its real wiring or its serial number.
+  // No step changes the puzzle: its nozzles, its real wiring, its serial number or its chart.
   claim every method { identical(@capsule, old @capsule) and @serial == old @serial }
+  claim every method { identical(@chart, old @chart) }
   // Only a test touches the fuel or the log, and only the player moves a label.
   claim every method except [fire] { @fuel == old @fuel and @readings == old @readings }
   claim every method except [move_label] { identical(@diagram, old @diagram) }
@@ -67,12 +80,23 @@ pub type Mission {
 
 pub Mission is Json
 
+fn price_on(priced: Chart?, pair: Pair) -> Int? {
+  if priced is some(prices) { prices.price_of(pair) } else { test_cost }
+}
+
+fn full_tank(model: Model, priced: Chart?) -> Int {
+  if priced is some(prices) { return prices.par() + spare_fuel }
+  model.tank else panic("a Lifeboat has a chart")
+}
+
 pub fn Mission.new(serial: Serial, star_limit: StarLimit = 3) -> Mission {
   claim result.serial == serial and result.star_limit == star_limit and result.is_genuine()
   claim result.stage == :working and not result.has_missed and result.diagram == Diagram()
   claim result.readings.is_empty() and result.hints.is_empty()
 
-  Mission { serial, capsule: shipyard.build(serial), fuel: serial.model.tank, star_limit }
+  chart = shipyard.chart_for(serial)
+  fuel = full_tank(serial.model, chart)
+  Mission { serial, capsule: shipyard.build(serial), chart, fuel, star_limit }
 }
 
 // Saved text may have been changed by hand. Decoding it tests the claims on the mission's types,
@@ -80,6 +104,7 @@ pub fn Mission.new(serial: Serial, star_limit: StarLimit = 3) -> Mission {
 pub fn Mission.from_saved(text: Str) -> Mission? {
   claim if result is some(mission) {
     mission.capsule == shipyard.build(mission.serial)
+      and mission.chart == shipyard.chart_for(mission.serial)
       and (mission.stage == :working) == (mission.flight() is none)
       and (mission.stage == :docked) == (mission.flight()?.outcome == Outcome.docked)
   }
@@ -92,11 +117,11 @@ pub fn Mission.from_saved(text: Str) -> Mission? {
   if mission.is_genuine() { mission } else { none }
 }
 
-// Whether the capsule is the one that the serial number gives, and the stage is how its flight
-// ended. These aren't claims on the type, since the proofs about secrecy have to compare any two
-// wirings.
+// Whether the capsule and the chart are those that the serial number gives, and the stage is how
+// its flight ended. These aren't claims on the type, since the proofs about secrecy have to compare
+// any two wirings.
 fn Mission.is_genuine(self) -> Bool {
-  if @capsule != shipyard.build(@serial) { return false }
+  if @capsule != shipyard.build(@serial) or @chart != shipyard.chart_for(@serial) { return false }
   if @stage == :working { return true }
   flown = @attempt() else return false
   (flown.outcome == :docked) == (@stage == :docked)
@@ -108,20 +133,48 @@ pub fn Mission.reading_for(self, pair: Pair) -> Reading? {
   @readings.first_where(reading => reading.pair == pair)
 }
 
+// This is none if the pair is locked.
+pub fn Mission.price_of(self, pair: Pair) -> Int? {
+  claim if @serial.model != :lifeboat { result == 2 }
+  claim if @chart is some(chart) { result == chart.price_of(pair) }
+
+  price_on(@chart, pair)
+}
+
+pub fn Mission.tank(self) -> Int {
+  claim if @chart is some(chart) { result == chart.par() + 4 } else { @serial.model.tank == result }
+
+  full_tank(@serial.model, @chart)
+}
+
+pub fn Mission.spent(self) -> Int { @tank() - @fuel }
+
 // Why this pair can't be fired now, if it can't.
 pub fn Mission.refusal(self, pair: Pair) -> Refusal? {
   if @stage != :working { return :launched }
   if @readings.any(reading => reading.pair == pair) { return :already_tested }
-  if @fuel < test_cost { return :out_of_fuel }
+  price = @price_of(pair) else return :locked
+  if @fuel < price { return :out_of_fuel }
   none
+}
+
+// Whether the pair is unfired and unlocked, and can be paid for.
+spec fn Mission.can_buy(self, pair: Pair) -> Bool {
+  is_new = every reading in @readings { reading.pair != pair }
+  is_new and @price_of(pair) is some(price) and price <= @fuel
+}
+
+pub fn Mission.has_test_left(self) -> Bool {
+  claim result == (@stage == :working and any pair: Pair { @can_buy(pair) })
+
+  all_pairs.any(pair => @refusal(pair) is none)
 }
 
 // Returns false if the test is refused.
 pub fn Mission.fire(edit self, pair: Pair) -> Bool {
-  spec is_new = every reading in old @readings { reading.pair != pair }
-  claim result == (old @stage == :working and is_new and old @fuel >= 2)
+  claim result == (old @stage == :working and old @can_buy(pair))
   claim if result {
-    @fuel == old @fuel - 2 and @readings == old @readings + [@capsule.fire(pair)]
+    old @price_of(pair) == old @fuel - @fuel and @readings == old @readings + [@capsule.fire(pair)]
   }
 
   claim if not result { identical(self, old self) }
@@ -129,8 +182,9 @@ pub fn Mission.fire(edit self, pair: Pair) -> Bool {
   claim @stage == old @stage and @hints == old @hints and @has_missed == old @has_missed
 
   if @refusal(pair) is not none { return false }
+  price = @price_of(pair) else panic("a locked pair is refused")
   @readings.push(@capsule.fire(pair))
-  @fuel -= test_cost
+  @fuel -= price
   true
 }
 
@@ -234,7 +288,7 @@ pub fn Mission.is_over(self) -> Bool { @stage is :docked | :given_up }
 // Whether there's work that a new mission would throw away.
 pub fn Mission.is_under_way(self) -> Bool {
   spec has_label = any label: Label { @diagram.place_of(label) is not none }
-  claim if @answer() is none and (@fuel < @serial.model.tank or has_label) { result }
+  claim if @answer() is none and (@fuel < @tank() or has_label) { result }
 
   not @is_over() and (not @readings.is_empty() or @diagram != Diagram())
 }
@@ -252,14 +306,24 @@ pub fn Mission.stars(self) -> Int {
     @diagram.place_of(:letter(switch)) == @capsule.wiring.nozzle_of(switch)
   }
 
+  spec is_thrifty = match @chart {
+    some(chart) => @readings.sum(reading => price_on(@chart, reading.pair) else 0) <= chart.par()
+    none => @readings.size <= 6
+  }
+
   claim 0 <= result <= 3 and (result >= 1) == (@stage == :docked)
   claim (result >= 2) == (result >= 1 and is_right and not @has_missed and @star_limit >= 2)
-  claim (result == 3)
-    == (result >= 2 and @readings.size <= 6 and @hints.is_empty() and @star_limit == 3)
+  claim (result == 3) == (result >= 2 and is_thrifty and @hints.is_empty() and @star_limit == 3)
 
   if @stage != :docked { return 0 }
   if @has_missed or @diagram.finished() != @capsule.wiring { return 1 }
-  min(@star_limit, if @readings.size > par or not @hints.is_empty() { 2 } else { 3 })
+  is_over_par = if @chart is some(chart) {
+    @spent() > chart.par()
+  } else {
+    @readings.size > enough_tests
+  }
+
+  min(@star_limit, if is_over_par or not @hints.is_empty() { 2 } else { 3 })
 }
 
 // Two missions on the workbench that differ only in their numbers and their real wirings, both of
@@ -279,6 +343,8 @@ pub proof fn no_question_gives_the_wiring_away(one: Mission, other: Mission, pai
   claim identical(one.rehearsal(), other.rehearsal())
   claim one.reading_for(pair) == other.reading_for(pair)
   claim one.refusal(pair) == other.refusal(pair)
+  claim one.price_of(pair) == other.price_of(pair) and one.has_test_left() == other.has_test_left()
+  claim one.tank() == other.tank() and one.spent() == other.spent()
   claim one.is_under_way() == other.is_under_way()
 }
 

@@ -1,4 +1,4 @@
-import ./samples { pair }
+import ./samples { pair, pairs_of, sample_chart }
 
 const pairs = [
   pair(:a, :b), pair(:a, :c), pair(:a, :d), pair(:e, :f), pair(:e, :g), pair(:e, :h), pair(:a, :e),
@@ -17,8 +17,8 @@ fn label(edit mission: Mission, shift: Int) {
   mission.move_label(:dead, wiring.dead)
 }
 
-test "each model has fuel for as many tests as its summary says" {
-  for at, model in shipyard.Model.all {
+test "each model without a chart has fuel for as many tests as its summary says" {
+  for at, model in Model.all.filter(model => model != :lifeboat) {
     var mission = Mission(Serial { model, number: 7 })
     for fired in pairs { _ = mission.fire(fired) }
     expect mission.readings.size == [8, 7, 6, 6][at] and mission.fuel == 0
@@ -133,4 +133,72 @@ test "a saved mission is refused under another capsule's number or model" {
   (honest, forged) = each((`"number":5`, `"number":6`), ("prototype", "derelict"))
   expect Mission.from_saved(text) is not none
   expect Mission.from_saved(text.replace(honest, forged)) is none
+}
+
+// A Lifeboat with the sample chart, after these tests.
+fn lifeboat_after(names: Str) -> Mission {
+  serial = Serial { model: :lifeboat, number: 1 }
+  chart = sample_chart()
+  var mission = Mission { ..Mission(serial), chart, fuel: full_tank(:lifeboat, chart) }
+  for fired in pairs_of(names) { expect mission.fire(fired) }
+  mission
+}
+
+test "a Lifeboat's third star goes by the fuel spent, and not by the number of tests" {
+  (names, spent, stars) = each(
+    ("AB AC AH DE EF FG", 10, 3),
+    ("AB AC AH DE EF FG BC", 11, 2),
+    ("AF AG AB", 11, 2),
+    ("AF AG", 10, 3),
+  )
+  var mission = lifeboat_after(names)
+  expect mission.tank() == 14 and mission.spent() == spent and mission.fuel == 14 - spent
+  label(edit mission, 0)
+  mission.launch()
+  expect mission.stars() == stars
+}
+
+test "a pair that's too dear is refused, while cheaper ones still fire" {
+  var mission = lifeboat_after("AB AC AH DE EF FG")
+  expect mission.refusal(pair(:b, :d)) == Refusal.out_of_fuel
+  expect not mission.fire(pair(:b, :d)) and mission.fuel == 4 and mission.has_test_left()
+  expect mission.fire(pair(:c, :d)) and mission.fuel == 1 and mission.has_test_left()
+  expect mission.fire(pair(:b, :c)) and mission.fuel == 0 and not mission.has_test_left()
+  expect mission.refusal(pair(:a, :b)) == Refusal.already_tested
+}
+
+test "no test is left if the last unit would only pay for a pair that's been fired" {
+  mission = lifeboat_after("AB AC BC DE EF FG AF")
+  expect mission.fuel == 1 and not mission.has_test_left()
+}
+
+test "a locked pair is refused on a full tank" {
+  var mission = lifeboat_after("")
+  locked = each(pair(:a, :d), pair(:d, :a))
+  expect mission.refusal(locked) == Refusal.locked and not mission.fire(locked)
+  expect mission.fuel == 14 and mission.readings.is_empty()
+}
+
+test "a Lifeboat's tank agrees with a plain ledger, whatever is fired" (
+  number: shipyard.Number,
+  tries: List<Pair>,
+) {
+  var mission = Mission(Serial { model: :lifeboat, number })
+  chart = mission.chart else panic("a Lifeboat has a chart")
+  var left = chart.par() + 4, bought = List<Pair>()
+  for tried in tries + all_pairs {
+    for_sale = all_pairs.filter(
+      it => not bought.has(it) and chart.price_of(it) is some(price) and price <= left
+    )
+    expect mission.has_test_left() == not for_sale.is_empty()
+    expect mission.fire(tried) == for_sale.has(tried)
+    if for_sale.has(tried) and chart.price_of(tried) is some(price) {
+      left -= price
+      bought.push(tried)
+    }
+
+    expect mission.fuel == left and mission.readings.map(reading => reading.pair) == bought
+  }
+
+  expect Mission.from_saved(json.encode(mission)) == mission
 }

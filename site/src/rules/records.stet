@@ -51,7 +51,7 @@ pub fn Records.note(edit self, mission: Mission) {
   claim @star_limit(mission.serial)
     == if mission.has_missed or mission.answer() is not none {
       1
-    } else if mission.fuel < mission.serial.model.tank {
+    } else if mission.fuel < mission.tank() {
       min(2, was)
     } else {
       was

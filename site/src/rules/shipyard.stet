@@ -2,19 +2,24 @@
 import random { Rng }
 import ./autopilot
 import ./capsule { Capsule }
+import ./chart { Chart, Price, highest_price, lock_count }
 import ./effect { Effect }
 import ./hull { Hull, NozzleId, all_nozzles, nozzle_count }
 import ./nozzle { Mount, Nozzle, Side }
-import ./wiring { Wiring }
+import ./wiring { Wiring, pair_count }
 
 pub type Layout = symmetric | lopsided | canted
 
-pub table Model | title: Str  | layout: Layout | tank: Int | has_figures: Bool | summary: Str {
-  trainer       | "Trainer"   | :symmetric     | 16        | true              | "A textbook layout, and fuel for eight tests"
-  freighter     | "Freighter" | :lopsided      | 14        | true              | "Lopsided, with fuel for seven tests"
-  prototype     | "Prototype" | :canted        | 12        | true              | "Slanted nozzles, and fuel for six tests"
-  derelict      | "Derelict"  | :canted        | 12        | false             | "Six tests, and the diagram’s figures have faded"
+// A model with no tank of its own has a chart, which sets each capsule's.
+pub table Model | title: Str  | layout: Layout | tank: Int? | has_figures: Bool | summary: Str {
+  trainer       | "Trainer"   | :symmetric     | 16         | true              | "A textbook layout, and fuel for eight tests"
+  freighter     | "Freighter" | :lopsided      | 14         | true              | "Lopsided, with fuel for seven tests"
+  prototype     | "Prototype" | :canted        | 12         | true              | "Slanted nozzles, and fuel for six tests"
+  derelict      | "Derelict"  | :canted        | 12         | false             | "Six tests, and the diagram’s figures have faded"
+  lifeboat      | "Lifeboat"  | :canted        | none       | true              | "Priced and locked pairs, so plan your tests"
 }
+
+pub fn Model.has_chart(self) -> Bool { @tank is none }
 
 pub const highest_number = 9999
 pub type Number = Int where 1 <= it <= highest_number
@@ -33,10 +38,25 @@ pub fn Serial.from_slug(slug: Str) -> Serial? {
 
 pub fn build(serial: Serial) -> Capsule {
   var rng = random.stream(serial.number, Int(serial.model))
-  hull = design_hull(serial.model.layout, edit rng)
+  hull = design_hull(serial.model, edit rng)
   var nozzles = copy all_nozzles
   rng.shuffle(edit nozzles)
   wire(hull, nozzles, rng.below(nozzle_count))
+}
+
+// The models' streams count up from 0.
+const chart_stream = -1
+
+// A chart is drawn without a look at the capsule, so it's no clue to the wiring.
+pub fn chart_for(serial: Serial) -> Chart? {
+  claim (result is not none) == (serial.model == :lifeboat)
+
+  if not serial.model.has_chart() { return none }
+  var rng = random.stream(serial.number, chart_stream)
+  var prices = List<Price?>.filled(lock_count, none)
+  for _ in lock_count..pair_count { prices.push(rng.between(1, highest_price)) }
+  rng.shuffle(edit prices)
+  Chart.from_prices(prices) else panic("shuffling keeps the six locks")
 }
 
 fn wire(hull: Hull, nozzles: [NozzleId], dead: NozzleId) -> Capsule {
@@ -44,12 +64,14 @@ fn wire(hull: Hull, nozzles: [NozzleId], dead: NozzleId) -> Capsule {
 }
 
 // Draws layouts until one passes inspection.
-fn design_hull(layout: Layout, edit rng: Rng) -> Hull {
+fn design_hull(model: Model, edit rng: Rng) -> Hull {
+  layout = model.layout
   if layout == :symmetric { return Hull.symmetric() }
   mounts = Mount.all.filter(mount => layout == :canted or not mount.is_canted())
   loop {
     nozzles = pick_side(:left, mounts, edit rng) + pick_side(:right, mounts, edit rng)
     hull = Hull.from_nozzles(nozzles) else continue
+    if model.has_chart() and not suits_any_survey(hull) { continue }
     if has_layout(hull, layout) and is_fair(hull) and is_steerable(hull) { return hull }
   }
 }
@@ -83,6 +105,23 @@ fn is_fair(hull: Hull) -> Bool {
   }
 
   gaps.all((_, count) => count < 3)
+}
+
+// A survey may be a chain such as AB BC CD, for which fairness isn't enough. Swapping A with B and
+// C with D changes no reading, if A + D would read the same as B + C. So no two pairs may read
+// alike.
+fn suits_any_survey(hull: Hull) -> Bool {
+  effects = hull.nozzles.map(nozzle => nozzle.effect()) + [Effect {}]
+  var sums = List<Effect>()
+  for at, one in effects {
+    for other in effects[..at] {
+      sum = one.plus(other)
+      if sums.has(sum) { return false }
+      sums.push(sum)
+    }
+  }
+
+  true
 }
 
 // The autopilot has to have a plan whichever nozzle the player marks as dead.
