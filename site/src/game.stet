@@ -48,7 +48,12 @@ pub fn start(serial: Serial, left: Mission) {
   @saved.change(it => if it == left { it = fresh })
 }
 
-pub fn fire(pair: Pair) { _ = @saved.change(it => it.fire(pair)) }
+// This fires nothing if another tab has saved a mission with prices other than those that are shown.
+pub fn fire(pair: Pair) {
+  shown = copy @mission.chart
+  _ = @saved.change(it => it.chart == shown and it.fire(pair))
+}
+
 pub fn ask_about(pair: Pair) { @saved.change(it => it.ask_about(pair)) }
 pub fn move_label(label: Label, to: NozzleId?) { @saved.change(it => it.move_label(label, to)) }
 pub fn revise() { @saved.change(it => it.revise()) }

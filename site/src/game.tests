@@ -124,6 +124,7 @@ test "a mission, best stars and played capsules from before the Lifeboat load wi
   expect player.labels_on(tab, 2) == ["A", "DEAD"]
   tab.click("New capsule")
   expect tab.name_of(css("#model-freighter .best")) == "Best: 2 of 3 stars"
+  expect tab.name_of(css("#model-lifeboat .best")) == "Best: 0 of 3 stars"
   tab.visit("/?capsule=freighter-1")
   tab.click("Board")
   expect tab.texts(css(".serial")) == ["Freighter 1 Played before: 1 star at most"]

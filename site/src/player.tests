@@ -16,10 +16,37 @@ pub fn sit_down() -> BrowserTab {
   tab
 }
 
-// Fires two switches, given as "AB".
-pub fn fire(tab: BrowserTab, letters: Str) {
+// Lifeboat 1 has this chart, and a par of 15:
+//
+//   B  5
+//   C  5  4
+//   D  –  –  –
+//   E  4  –  3  4
+//   F  3  5  5  –  2
+//   G  3  4  2  4  5  4
+//   H  1  –  5  4  2  4  2
+//      A  B  C  D  E  F  G
+pub fn board_lifeboat() -> BrowserTab {
+  tab = open_tab("/?capsule=lifeboat-1")
+  tab.set_frame_rate(4)
+  tab
+}
+
+// Fires one of Lifeboat 1's cheapest surveys.
+pub fn fire_survey(tab: BrowserTab) {
+  for (letters, price) in [("BC", 4), ("CG", 2), ("DG", 4), ("EF", 2), ("AH", 1), ("EH", 2)] {
+    fire(tab, letters, price)
+  }
+}
+
+// Flips switches, given as "AB".
+pub fn flip(tab: BrowserTab, letters: Str) {
   for letter in letters.chars { tab.click("Switch {letter}") }
-  tab.click("Fire {letters[..1]} + {letters[1..]} (2 units)")
+}
+
+pub fn fire(tab: BrowserTab, letters: Str, price: Int = 2) {
+  flip(tab, letters)
+  tab.click("Fire {letters[..1]} + {letters[1..]} ({price.with_noun("unit", "units")})")
 }
 
 // A canvas's color, at fractions of its width and height.
@@ -46,6 +73,9 @@ pub fn loose_labels(tab: BrowserTab) -> Text { tab.texts(css(".loose .tape")).jo
 
 // Trainer 11's letters, in the order of its nozzles.
 pub const answer = "GHECABDF"
+
+// The same for Lifeboat 1, whose first nozzle is dead.
+pub const lifeboat_answer = "ADHGBECF"
 
 pub fn label_all(tab: BrowserTab, letters: Str, dead: Int) {
   for at, letter in letters.bytes { stick(tab, "{Char(letter)}", at + 1) }

@@ -4,7 +4,6 @@ import ../bench
 import ../game
 import ../rules/capsule { Reading }
 import ../rules/deduction { Cause }
-import ../rules/mission { test_cost }
 import ../rules/shipyard { Model }
 
 pub view GroundControl() {
@@ -42,15 +41,21 @@ fn in_words(cause: Cause) -> Text {
   }
 }
 
-fn advice() -> Str {
+fn advice() -> Text {
   tests = game.mission.readings.size
   if tests == 0 { return briefing(game.mission.serial.model) }
   if game.suspects == 1 {
     return "That’s all the data you need. Place the labels so that every test fits, and you’re go for docking."
   }
 
-  if game.mission.fuel < test_cost {
-    return "The test tank is dry. Find a diagram that fits every test, and we’ll cross our fingers down here."
+  has_chart = game.mission.chart is not none
+  if not game.mission.has_test_left() {
+    news = if has_chart { "No test is left that you can pay for." } else { "The test tank is dry." }
+    return "{news} Find a diagram that fits every test, and we’ll cross our fingers down here."
+  }
+
+  if tests == 1 and has_chart {
+    return "Go on linking the switches into two groups of four, as cheaply as you can. When two tests share a switch, its nozzle turns up in both readings."
   }
 
   if tests == 1 {

@@ -86,8 +86,8 @@
     transition: background 400ms;
   }
 
-  /* The units are grouped by the test that they'll pay for. */
-  span:nth-child(even):not(:last-child) { margin-right: 4px }
+  /* Without a chart, the units are grouped by the test that they'll pay for. */
+  &.in-pairs span:nth-child(even):not(:last-child) { margin-right: 4px }
 
   .full { background: var(--amber) }
 }

@@ -76,28 +76,40 @@ view Switches() {
   </div>
 }
 
+fn units(amount: Int) -> Text { amount.with_noun("unit", "units") }
+
 view Fuel() {
   live fuel = game.mission.fuel
 
   <div class="fuel">
-    <p>"Fuel: {@fuel} units"</p>
-    <div class="tank">
+    <p>"Fuel: {units(@fuel)}"</p>
+    <div class="tank" class.in-pairs={game.mission.chart is none}>
       for unit in 0..game.mission.tank() { <span class.full={unit < @fuel}></span> }
     </div>
-    <p>"{(@fuel / test_cost).with_noun("test", "tests")} left"</p>
+    if game.mission.chart is some(chart) {
+      <p>"Spent: {game.mission.spent()} · Par: {chart.par()}"</p>
+    } else {
+      <p>"{(@fuel / test_cost).with_noun("test", "tests")} left"</p>
+    }
   </div>
 }
 
 // What the big button says, and whether it can be pressed.
 fn offer() -> (Text, Bool) {
+  has_chart = game.mission.chart is not none
   pair = bench.armed_pair else {
-    if game.mission.fuel < test_cost { return ("Out of fuel", false) }
+    if not game.mission.has_test_left() {
+      return (if has_chart { "No test is left" } else { "Out of fuel" }, false)
+    }
+
     return (if bench.armed.is_empty() { "Flip two switches" } else { "Flip one more" }, false)
   }
 
+  price = game.mission.price_of(pair) else return ("{pair.name()} is locked", false)
   match game.mission.refusal(pair) {
-    none => ("Fire {pair.name()} ({test_cost} units)", true)
+    none => ("Fire {pair.name()} ({units(price)})", true)
     some(:already_tested) => ("Replay {pair.name()} (free)", true)
+    some(:out_of_fuel) if has_chart => ("{pair.name()} is too dear ({units(price)})", false)
     else => ("Out of fuel", false)
   }
 }
