@@ -34,6 +34,12 @@ pub fn flip(switch: Switch) {
   }
 }
 
+// Puts just this pair's switches up, or puts them down if they're the two that are up.
+pub fn flip_pair(pair: Pair) {
+  sound.click()
+  @armed = if @armed_pair == pair { [] } else { [pair.first, pair.second] }
+}
+
 pub fn fire() {
   pair = @armed_pair else return
   game.fire(pair)

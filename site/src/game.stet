@@ -48,7 +48,8 @@ pub fn start(serial: Serial, left: Mission) {
   @saved.change(it => if it == left { it = fresh })
 }
 
-// This fires nothing if another tab has saved a mission with prices other than those that are shown.
+// This fires nothing if another tab has saved a mission with prices other than those that are
+// shown.
 pub fn fire(pair: Pair) {
   shown = copy @mission.chart
   _ = @saved.change(it => it.chart == shown and it.fire(pair))

@@ -118,7 +118,7 @@ test "a mission, best stars and played capsules from before the Lifeboat load wi
   tab.store(:local, "mission", old_mission)
   tab.store(:local, "records", old_records)
   tab.reload()
-  expect tab.count(css(".toast")) == 0
+  expect tab.count(css(".toast")) == 0 and tab.count(css(".chart")) == 0
   expect tab.texts(css(".serial")) == ["Trainer 11"] and tab.is_visible("Fuel: 14 units")
   expect tab.texts(css(".log tbody tr")) == ["A + B −1 −1 −2 –"]
   expect player.labels_on(tab, 2) == ["A", "DEAD"]

@@ -8,14 +8,16 @@ import ../rules/effect { Effect, Instrument }
 import ../rules/mission { test_cost }
 import ../rules/wiring { Switch }
 import ./figures { Figure }
+import ./price_chart { PriceChart }
 
 live shown = bench.shown?.effect else Effect {}
 
 pub view TestPanel() {
   <section class="panel" aria-label="Tests">
     <h2>"Fire two switches"</h2>
-    <Camera/>
+    if game.mission.chart is none { <Camera/> }
     <Instruments/>
+    if game.mission.chart is not none { <PriceChart><Camera/></PriceChart> }
     <Switches/>
     <Fuel/>
     <FireButton/>
@@ -30,6 +32,8 @@ view Camera() {
     <figcaption>
       if bench.shown is some(reading) {
         "Drift after {reading.pair.name()}"
+      } else if game.mission.chart is not none {
+        "No drift yet"
       } else {
         "The labels have floated off. Which switch fires which nozzle?"
       }
