@@ -28,3 +28,10 @@ test "keys do nothing while a flight is on the screen" {
   tab.click("Fix the diagram")
   expect tab.is_visible("Fuel: 16 units") and tab.count(css("main [aria-pressed=true]")) == 0
 }
+
+test "on a phone, the help opens at its top" {
+  tab = player.sit_down()
+  tab.resize(360, 640)
+  tab.click("How to play")
+  expect tab.bounding_box(css("dialog h2")).y >= 0.0
+}

@@ -113,3 +113,30 @@ test "a saved Lifeboat is set aside if its chart, its log or its fuel is false" 
   tab.reload()
   expect fuel(tab) == ["Fuel: 18 units", "Spent: 1 · Par: 15"] and tab.count(css(".toast")) == 0
 }
+
+test "the briefing and the help explain surveys, in the same words for every Lifeboat" {
+  set_time_limit(120s)
+  tab = board_lifeboat()
+  tab.click("How to play")
+  words = tab.texts(css(".advice, dialog"))
+  expect words.size == 2 and words.all(text => text.contains("two groups of four"))
+  tab.visit("/?capsule=lifeboat-9999")
+  tab.click("How to play")
+  expect tab.texts(css(".advice, dialog")) == words
+}
+
+test "a Lifeboat that's been left has the same chart and a full tank, for two stars at most" {
+  set_time_limit(120s)
+  tab = board_lifeboat()
+  prices = tab.texts(css(".pairs button"))
+  fire(tab, "AH", 1)
+  tab.visit("/?capsule=trainer-3")
+  tab.click("Board")
+  tab.visit("/?capsule=lifeboat-1")
+  expect tab.texts(css(".pairs button")) == prices
+  expect fuel(tab) == ["Fuel: 19 units", "Spent: 0 · Par: 15"]
+  expect tab.texts(css(".serial")) == ["Lifeboat 1 Played before: 2 stars at most"]
+  player.label_all(tab, player.lifeboat_answer, 1)
+  player.dock(tab)
+  expect tab.count(css(".stars .earned")) == 2
+}

@@ -56,3 +56,20 @@ h4 {
   b { color: var(--green) }
   .wrong b { color: var(--red) }
 }
+
+.reckoning {
+  display: grid;
+  grid-template-columns: 1fr 1fr;
+  gap: 4px;
+  margin: 0;
+
+  div {
+    display: block;
+    padding: 2px 8px;
+    border-radius: 5px;
+    background: var(--well);
+  }
+
+  dt { color: var(--dim); font-size: 0.8rem }
+  dd { text-wrap: balance; margin: 0; color: var(--amber); font-family: var(--mono) }
+}

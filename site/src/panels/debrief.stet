@@ -2,15 +2,13 @@
 import icons { Icon }
 import ../game
 import ../hangar
+import ../rules/chart { Chart }
 import ../rules/flight { Outcome }
 import ../rules/hull { NozzleId, nozzle_count }
-import ../rules/wiring { Wiring }
+import ../rules/wiring { Pair, Wiring }
 
-const star_goals = [
-  "Docked",
-  "Every label right on the first flight",
-  "…in six tests or fewer, with no hints",
-]
+live thrift = if game.mission.chart is none { "in six tests or fewer" } else { "at par or under" }
+live star_goals = ["Docked", "Every label right on the first flight", "…{@thrift}, with no hints"]
 
 table verdict(outcome: Outcome, is_right: Bool) -> (Str, Str) {
   :docked        | true  => ("Hard dock!", "The latches are closed, and every label was right. Welcome aboard.")
@@ -31,6 +29,7 @@ pub view Debrief(outcome: Outcome) {
       <ol class="answer">
         for nozzle in 0..nozzle_count { <Answer answer={answer} nozzle={nozzle}/> }
       </ol>
+      if game.mission.chart is some(prices) { <Reckoning prices={prices}/> }
       <button class="primary big" on.click={hangar.open()}>"Next capsule"</button>
     } else {
       <button class="primary big" on.click={game.revise()}>"Fix the diagram"</button>
@@ -41,10 +40,31 @@ pub view Debrief(outcome: Outcome) {
 
 view Stars() {
   <ul class="stars" aria-label="{game.mission.stars()} of 3 stars">
-    for at, goal in star_goals key at {
+    for at, goal in @star_goals key at {
       <li class.earned={at < game.mission.stars()}><Icon name={icons.star}/>{goal}</li>
     }
   </ul>
+}
+
+// What the player spent, beside the best that they could have planned.
+view Reckoning(prices: Chart) {
+  live survey = prices.cheapest_survey()
+
+  <dl class="reckoning">
+    <div>
+      <dt>"You spent {game.mission.spent().with_noun("unit", "units")}"</dt>
+      <dd>{listed(game.mission.readings.map(reading => reading.pair))}</dd>
+    </div>
+    <div>
+      <dt>"A cheapest survey: {prices.par()}"</dt>
+      <dd>{listed(@survey.one.pairs())}</dd>
+      <dd>{listed(@survey.other.pairs())}</dd>
+    </div>
+  </dl>
+}
+
+fn listed(pairs: [Pair]) -> Text {
+  if pairs.is_empty() { "No tests" } else { pairs.map(pair => pair.letters()).join(" ") }
 }
 
 view Answer(answer: Wiring, nozzle: NozzleId) {

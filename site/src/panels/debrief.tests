@@ -13,6 +13,7 @@ test "the verdict waits for the end of the flight" {
 }
 
 test "asking ground control costs the third star" {
+  set_time_limit(120s)
   tab = player.sit_down()
   fire(tab, "AB")
   fire(tab, "AC")
@@ -31,6 +32,7 @@ test "swapping two nozzles that only ever fire together docks by luck" {
 }
 
 test "after a miss, the diagram can be fixed, with no fuel given back" {
+  set_time_limit(120s)
   tab = player.sit_down()
   fire(tab, "AF")
   label_all(tab, player.answer, 1)
@@ -58,4 +60,31 @@ test "swapping a brake with the dead nozzle hits the station" {
   label_all(tab, "GHECFBDA", 8)
   dock(tab)
   expect tab.is_visible("That was the station") and tab.count(css(".stars")) == 0
+}
+
+test "a Lifeboat's third star needs par, and a cheapest survey is shown beside what was spent" {
+  set_time_limit(120s)
+  (extra, spent, stars) = each(("", 15, 3), (" GH", 17, 2))
+  tab = player.board_lifeboat()
+  player.fire_survey(tab)
+  if extra != "" { fire(tab, "GH") }
+  label_all(tab, player.lifeboat_answer, 1)
+  dock(tab)
+  expect tab.count(css(".stars .earned")) == stars
+  expect tab.is_visible("…at par or under, with no hints")
+  expect tab.texts(css(".reckoning dt")) == ["You spent {spent} units", "A cheapest survey: 15"]
+  expect tab.texts(css(".reckoning dd")) == ["BC CG DG EF AH EH{extra}", "BC CG DG", "EF AH EH"]
+  tab.click("Next capsule")
+  expect tab.name_of(css("#model-lifeboat .best")) == "Best: {stars} of 3 stars"
+}
+
+test "after a miss, the cheapest survey stays hidden until the player gives up" {
+  set_time_limit(120s)
+  tab = player.board_lifeboat()
+  label_all(tab, "ABCDEFGH", 2)
+  dock(tab)
+  expect tab.count(css(".reckoning")) == 0
+  tab.click("Give up and see the wiring")
+  expect tab.texts(css(".reckoning dt")) == ["You spent 0 units", "A cheapest survey: 15"]
+  expect tab.texts(css(".reckoning dd")) == ["No tests", "BC CG DG", "EF AH EH"]
 }

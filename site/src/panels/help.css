@@ -16,3 +16,4 @@
 }
 
 p:first-of-type { color: inherit }
+h2 { outline: none }

@@ -10,7 +10,7 @@ const other = Hull.symmetric().nozzles[3].effect()
 
 pub view Help(on.close) {
   <dialog.Dialog aria-label="How to play" on.close={on.close()}>
-    <h2>"How to play"</h2>
+    <h2 tabindex="-1" autofocus>"How to play"</h2>
     <p>
       "Each of the eight switches fires one nozzle, and one nozzle is dead. Work out which is which, and the autopilot will dock by your diagram, mistakes and all."
     </p>
@@ -25,6 +25,10 @@ pub view Help(on.close) {
     <p>
       "That finds the pair, but not which is which. So keep one switch and change its partner. The dead nozzle adds nothing. Six well-chosen tests are always enough."
     </p>
+    // An example with real letters would be some Lifeboat's cheapest survey.
+    <p>
+      "In a Lifeboat, a chart prices each pair, and locks six. So plan a survey: six unlocked pairs that link the eight switches into two groups of four. Each group is a chain, like WX XY YZ, or a fan, like WX WY WZ. Any survey finds the wiring. Par is the price of the cheapest, and the tank holds 4 more. Fire any open pairs you like, but the third star needs you to spend par or less."
+    </p>
     <p class="wide-only muted">
       <KeyCaps keys="a"/>
       " to "
@@ -32,7 +36,8 @@ pub view Help(on.close) {
       " flip switches, and "
       <KeyCaps keys="t"/>
       " fires the test. "
-      "To label a nozzle, type its number and then a letter, or "<KeyCaps keys="x"/>" for dead."
+      "To label a nozzle, type its number and then a letter, or "<KeyCaps keys="x"/>" for dead. "
+      "On a chart, the arrow keys move, and "<KeyCaps keys="enter"/>" presses a pair."
     </p>
     <footer><button class="primary" on.click={on.close()}>"Roger"</button></footer>
   </dialog.Dialog>

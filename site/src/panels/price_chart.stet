@@ -73,7 +73,7 @@ view PairButton(pair: Pair, ...button) {
     on.click={bench.flip_pair(pair)}
     ...
   >
-    <small>"{pair.first.letter}{pair.second.letter} "</small>
+    <small>"{pair.letters()} "</small>
     <b>
       if @price is some(units) { "{units}" }
       <Sign mark={@mark}/>

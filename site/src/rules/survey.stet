@@ -16,7 +16,7 @@ pub fn Group.switches(self) -> Switches {
   switches_of(@first) | switches_of(@second) | switches_of(@third)
 }
 
-// Three different pairs that touch just four switches form a chain or a star, so they link them.
+// Three different pairs that touch just four switches form a chain or a fan, so they link them.
 pub fn Group.links_four(self) -> Bool {
   @first != @second and @first != @third and @second != @third and @switches().count_ones() == 4
 }

@@ -36,6 +36,7 @@ pub fn Pair.index(self) -> Int {
 }
 
 pub fn Pair.name(self) -> Text { "{@first.letter} + {@second.letter}" }
+pub fn Pair.letters(self) -> Text { "{@first.letter}{@second.letter}" }
 pub fn Pair.has(self, switch: Switch) -> Bool { @first == switch or @second == switch }
 
 // `nozzles` has each switch's nozzle, in the order of the switches.
