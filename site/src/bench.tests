@@ -66,3 +66,17 @@ test "the camera shows the capsule drift the way that the instruments say" {
   // It also spins clockwise, which swings the tail out to the left.
   expect player.is_hull_at(tab, "#camera", 0.319, 0.431)
 }
+
+test "a needle stops short of the number that it points at" {
+  set_time_limit(120s)
+  tab = player.sit_down()
+
+  // This looks up the first dial's needle, which is blue, and on through its gray 0.
+  line = List.filled_by(
+    28,
+    step => player.color_at(tab, "#gauges", 60.0 / 360.0, (38.0 - F64(step)) / 116.0),
+  )
+  tip = line.find_last_where(color => color.b > color.r + 100) else panic("there's no needle")
+  number = line.find_where(color => color.r > 110) else panic("there's no number")
+  expect tip + 2 < number
+}

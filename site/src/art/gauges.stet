@@ -10,6 +10,10 @@ pub const height = 116.0
 
 const radius = 55.0
 
+// The numbers lie beyond the needle's reach, so it never hides one.
+const needle_length = 31.0
+const numbers_at = 42.0
+
 // Angles are clockwise from straight up. Each needle swings the way that the capsule goes.
 data Dial { color: Str, rest: F64, swing: F64, numbered_every: Int = 1 }
 
@@ -51,9 +55,10 @@ fn paint_face(pen: Pen) {
 
 fn paint_scale(pen: Pen, dial: Dial, reach: Int) {
   for mark in -reach..=reach {
-    draw.line(pen, [dial.point(F64(mark), 44.0), dial.point(F64(mark), 50.0)], dial.color, 1.8)
+    tick = [dial.point(F64(mark), needle_length - 3.0), dial.point(F64(mark), needle_length + 2.0)]
+    draw.line(pen, tick, dial.color, 1.8)
     if mark % dial.numbered_every == 0 {
-      (x, y) = dial.point(F64(mark), 34.0)
+      (x, y) = dial.point(F64(mark), numbers_at)
       draw.write(pen, effect.with_sign(mark), x, y, 11, "#c5d0e0")
     }
   }
@@ -63,7 +68,7 @@ fn paint_needle(pen: Pen, dial: Dial, amount: F64) {
   pen.rotate(dial.rest + dial.swing * amount)
   pen.shadow_color = dial.color
   pen.shadow_blur = 14
-  draw.path(pen, [(-3.0, 10.0), (0.0, -46.0), (3.0, 10.0)])
+  draw.path(pen, [(-4.0, 9.0), (0.0, -needle_length), (4.0, 9.0)])
   draw.fill(pen, dial.color)
   pen.shadow_blur = 0
   draw.disc(pen, 0.0, 0.0, 5.5, "#39445a")
