@@ -59,6 +59,7 @@ test "the dead tag stays on its nozzle when a press on its lower half slips" {
 }
 
 test "every label on the diagram lies within the callout that takes its nozzle's drops" {
+  set_time_limit(120s)
   tab = player.sit_down()
   player.label_all(tab, player.answer, 3)
   for width in [320, 740, 1079, 1080, 1920] {
@@ -92,4 +93,16 @@ test "guessing the rest finishes the diagram, and moves nothing that was placed"
   tab.click("Or guess the rest")
   expect tab.is_enabled("Dock by this diagram")
   expect labels_on(tab, 4).has("G") and labels_on(tab, 1).has("B")
+}
+
+test "the dead tag covers neither its nozzle's figures nor its letter" {
+  set_time_limit(120s)
+  tab = player.sit_down()
+  for label in ["A", "DEAD"] { stick(tab, label, 6) }
+  for width in [320, 740, 1280] {
+    tab.resize(width, 1000)
+    (tag, letter) = (tab.bounding_box("Label DEAD"), tab.bounding_box("Label A"))
+    expect tag.y + tag.height <= tab.bounding_box(css("#callout-6 .figures")).y
+    expect tag.x >= letter.x + letter.width
+  }
 }

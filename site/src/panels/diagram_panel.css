@@ -10,7 +10,9 @@
   display: grid;
   place-items: end center;
   width: 20cqw;
-  height: 16.5cqw;
+
+  /* On a phone, the figures stop shrinking, and still need room below the labels. */
+  height: max(16.5cqw, 8.5cqw + 29px);
   padding-bottom: 0.5cqw;
   border: 1px solid #d7e9ff88;
   border-radius: 1.5cqw;
@@ -26,11 +28,6 @@
   justify-content: end;
   gap: 0;
   line-height: 1.2;
-}
-
-.is-dead :global(.figures) {
-  opacity: 0.4;
-  pointer-events: none;
 }
 
 .socket {
@@ -108,13 +105,16 @@
   height: 7cqw;
   font-size: 4.6cqw;
   rotate: -2deg;
+}
 
-  &.dead {
-    inset: auto 2.5cqw 1cqw;
-    height: 6cqw;
-    font-size: 3.4cqw;
-    rotate: -6deg;
-  }
+/* The letter moves over, so that the DEAD tag fits beside it, clear of the figures. */
+.callout.is-dead {
+  width: 22cqw;
+  border-color: var(--red);
+
+  .socket::after { inset-inline: 4.9cqw 10.8cqw }
+  .tape { inset-inline: 4.4cqw 10.3cqw; padding: 0 }
+  .tape.dead { inset-inline: 11.7cqw 0.5cqw; font-size: 3.3cqw }
 }
 
 .tray {
