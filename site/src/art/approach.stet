@@ -17,18 +17,25 @@ const margin = 17.0
 
 const believed_color = "#8cf0a0"
 
+// A dark edge sets the green lines off from the Earth.
+const edge_color = "#02030a"
+
 pub data Approach { real: Flight, believed: Flight, tick: Int }
 
 pub fn Approach.paint(self, pen: Pen) {
   (body, ghost) = (@real.body_at(@tick), @believed.body_at(@tick))
   sky.paint(pen, width, height, F64(@tick) / F64(ticks_a_second))
-  aim_camera(pen, [body.position, ghost.position, station.port])
+  zoom = aim_camera(pen, [body.position, ghost.position, station.port])
+
+  // The green lines keep their thickness, however far the camera pulls back.
   pen.set_line_dash([0.5, 0.6])
-  paint_track(pen, @believed.path, "{believed_color}77")
+  paint_track(pen, @believed.path, edge_color, 4.5 / zoom)
+  paint_track(pen, @believed.path, "{believed_color}cc", 2.0 / zoom)
   pen.set_line_dash(List<F64>())
-  paint_track(pen, @real.path[..min(@tick, @real.end())], "#ffc15ebb")
+  paint_track(pen, @real.path[..min(@tick, @real.end())], "#ffc15ebb", 0.14)
   outpost.paint(pen, @beacon())
-  craft.paint_outline(pen, ghost, believed_color)
+  craft.paint_outline(pen, ghost, edge_color, 7.0 / zoom)
+  craft.paint_outline(pen, ghost, believed_color, 3.0 / zoom)
   if @real.burning_at(@tick) is some(burn) { @paint_jets(pen, burn) }
   craft.paint(pen, body, @real.capsule.hull)
   if @real.outcome is :crashed(tick, point) and @tick >= tick {
@@ -44,8 +51,8 @@ fn Approach.beacon(self) -> Str {
   }
 }
 
-// Zooms and pans so that all the subjects are in the picture.
-fn aim_camera(pen: Pen, subjects: [Vector]) {
+// Zooms and pans so that all the subjects are in the picture, and returns the zoom.
+fn aim_camera(pen: Pen, subjects: [Vector]) -> F64 {
   var low = subjects[0], high = subjects[0]
   for subject in subjects {
     low = Vector { x: min(low.x, subject.x), y: min(low.y, subject.y) }
@@ -56,10 +63,11 @@ fn aim_camera(pen: Pen, subjects: [Vector]) {
   zoom = min(width / (span.x + 2.0 * margin), height / (span.y + 1.5 * margin))
   pen.transform(zoom, 0, 0, -zoom, width / 2.0, height / 2.0)
   pen.translate(-center.x, -center.y)
+  zoom
 }
 
-fn paint_track(pen: Pen, path: [Body], color: Str) {
-  draw.line(pen, path.map(body => (body.position.x, body.position.y)), color, 0.14)
+fn paint_track(pen: Pen, path: [Body], color: Str, thickness: F64) {
+  draw.line(pen, path.map(body => (body.position.x, body.position.y)), color, thickness)
 }
 
 // The jets come from the nozzles that the switches really go to.

@@ -36,13 +36,13 @@ pub fn move_to_body(pen: Pen, body: Body) {
   pen.rotate(-body.heading)
 }
 
-pub fn paint_outline(pen: Pen, body: Body, color: Str) {
+pub fn paint_outline(pen: Pen, body: Body, color: Str, thickness: F64 = 0.09) {
   pen.save()
   move_to_body(pen, body)
   trace_hull(pen)
-  draw.stroke(pen, color, 0.09)
+  draw.stroke(pen, color, thickness)
   trace_probe(pen)
-  draw.stroke(pen, color, 0.09)
+  draw.stroke(pen, color, thickness)
   pen.restore()
 }
 

@@ -55,7 +55,7 @@ test "a jet comes from the switch's real nozzle, and not from the one on the dia
   expect player.color_at(tab, "#approach", 0.185, 0.543).b < 80
 }
 
-// The green lines are dashed or a pixel wide, so this looks along a short row.
+// The green lines are dashed or thin, so this looks along a short row.
 fn is_green_near(tab: BrowserTab, across: F64, down: F64) -> Bool {
   List
     .filled_by(16, step => player.color_at(tab, "#approach", across + 0.001 * F64(step), down))
@@ -71,4 +71,17 @@ test "the green outline ends at the port, while the real capsule drifts away" {
   // These cross the outline's tail, and a dash of the track that leads to it.
   expect is_green_near(tab, 0.47, 0.745) and is_green_near(tab, 0.3, 0.7618)
   expect not is_green_near(tab, 0.3, 0.745)
+}
+
+test "against the Earth, the outline is fully green, with a dark edge on each side" {
+  set_time_limit(120s)
+  tab = player.sit_down()
+  label_all(tab, "GEHCABDF", 8)
+  player.dock(tab)
+
+  // This row crosses the outline's tail, with the camera pulled far back.
+  row = List.filled_by(16, at => player.color_at(tab, "#approach", 0.6 + 0.001 * F64(at), 0.9))
+  green = row.find_where(color => color.g > 225 and color.b < 175) else panic("nothing is green")
+  for side in [row[..green], row[green..]] { expect side.any(color => color.b < 40) }
+  expect row[0].b > 100
 }
