@@ -7,10 +7,15 @@
   width: min(55%, 154px);
 }
 
+/* A caption on so small a picture would hide the capsule. */
 .corner :global(figcaption) {
-  inset: 2px auto auto 2px;
-  padding: 0 4px;
+  inset: 0 100% auto auto;
+  width: 11.2ch;
+  margin-right: 4px;
+  padding: 0;
+  background: none;
   font-size: 0.65rem;
+  text-align: right;
 }
 
 .pairs {
