@@ -1,7 +1,7 @@
 // A Lifeboat's chart: which pairs are locked, what the others cost, and the par that follows.
 import json { Json }
-import ./survey { Group, Survey, Switches, switches_of }
-import ./wiring { Pair, all_pairs, pair_count }
+import ./survey { Group, Survey, Switches, groups_within }
+import ./wiring { Pair, pair_count }
 
 pub const lock_count = 6
 pub const highest_price = 5
@@ -51,11 +51,36 @@ spec fn survey_price(prices: Prices, survey: Survey) -> Int? {
   (try group_price(prices, survey.one)) + (try group_price(prices, survey.other))
 }
 
+// Whether what's been found costs no more than a rival, which has no price if it's locked.
+spec fn is_no_dearer<T>(found: (T, Int)?, rival_price: Int?) -> Bool {
+  if rival_price is some(price) { found is some((_, least)) and least <= price } else { true }
+}
+
 // A cheapest survey, with its price. This tries each way to halve the switches, and links each half
 // as cheaply as it can.
 fn search(prices: Prices) -> (Survey, Int)? {
+  claim if result is some((found, price)) {
+    found.links_all() and survey_price(prices, found) == price
+  }
+
+  claim every rival: Survey {
+    if rival.links_all() { is_no_dearer(result, survey_price(prices, rival)) }
+  }
+
   var cheapest: (Survey, Int)? = none
+
+  // The halves are alike, so H can always go in the second.
   for bits in 0..128 {
+    invariant if cheapest is some((found, least)) {
+      found.links_all() and survey_price(prices, found) == least
+    }
+
+    invariant every rival: Survey {
+      if rival.links_all() and (rival.one.switches() < bits or rival.other.switches() < bits) {
+        is_no_dearer(cheapest, survey_price(prices, rival))
+      }
+    }
+
     half = u8(bits)
     if half.count_ones() != 4 { continue }
     (one, one_price) = cheapest_group(prices, half) else continue
@@ -68,21 +93,27 @@ fn search(prices: Prices) -> (Survey, Int)? {
   cheapest
 }
 
+// This is none unless the group is unlocked, and links just these four switches.
+fn link_price(prices: Prices, half: Switches, group: Group) -> Int? {
+  if group.links_four() and group.switches() == half { group_price(prices, group) } else { none }
+}
+
 // The cheapest three pairs that link these four switches, with their price.
 fn cheapest_group(prices: Prices, half: Switches) -> (Group, Int)? {
-  claim if result is some((group, price)) { group_price(prices, group) == price }
+  claim if result is some((found, price)) { link_price(prices, half, found) == price }
+  claim every rival: Group { is_no_dearer(result, link_price(prices, half, rival)) }
 
-  inside = all_pairs.filter(pair => (switches_of(pair) & ~half) == 0)
+  groups = groups_within(half)
   var cheapest: (Group, Int)? = none
-  for first in inside {
-    for second in inside {
-      for third in inside {
-        group = Group { first, second, third }
-        price = group_price(prices, group) else continue
-        if cheapest is some((_, least)) and least <= price { continue }
-        if group.links_four() { cheapest = (group, price) }
-      }
+  for at, group in groups {
+    invariant if cheapest is some((found, least)) { link_price(prices, half, found) == least }
+    invariant every rival in groups[..at] {
+      is_no_dearer(cheapest, link_price(prices, half, rival))
     }
+
+    price = link_price(prices, half, group) else continue
+    if cheapest is some((_, least)) and least <= price { continue }
+    cheapest = (group, price)
   }
 
   cheapest

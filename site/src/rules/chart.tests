@@ -1,5 +1,6 @@
 import random
 import ./samples { pairs_of, sample_chart }
+import ./wiring { all_pairs }
 
 // A slow model, which shares nothing with the search: every survey that costs `budget` or less.
 pub fn surveys_within(chart: Chart, budget: Int) -> List<List<Pair>> {
