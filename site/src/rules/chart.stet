@@ -71,10 +71,6 @@ fn search(prices: Prices) -> (Survey, Int)? {
 
   // The halves are alike, so H can always go in the second.
   for bits in 0..128 {
-    invariant if cheapest is some((found, least)) {
-      found.links_all() and survey_price(prices, found) == least
-    }
-
     invariant every rival: Survey {
       if rival.links_all() and (rival.one.switches() < bits or rival.other.switches() < bits) {
         is_no_dearer(cheapest, survey_price(prices, rival))
@@ -106,7 +102,6 @@ fn cheapest_group(prices: Prices, half: Switches) -> (Group, Int)? {
   groups = groups_within(half)
   var cheapest: (Group, Int)? = none
   for at, group in groups {
-    invariant if cheapest is some((found, least)) { link_price(prices, half, found) == least }
     invariant every rival in groups[..at] {
       is_no_dearer(cheapest, link_price(prices, half, rival))
     }

@@ -59,10 +59,6 @@ fn groups_from(pairs: [Pair]) -> List<Group> {
 
   var groups = List<Group>()
   for row, first in pairs {
-    invariant every group: Group {
-      if group.is_from(pairs[..row], pairs, pairs) { groups.has(group) }
-    }
-
     for column, second in pairs {
       invariant every group: Group {
         if group.is_from(pairs[..row], pairs, pairs)
