@@ -140,3 +140,8 @@ test "a Lifeboat that's been left has the same chart and a full tank, for two st
   player.dock(tab)
   expect tab.count(css(".stars .earned")) == 2
 }
+
+test "random play in a Lifeboat never panics" {
+  set_time_limit(5m)
+  board_lifeboat().run_random_steps(80)
+}
