@@ -36,7 +36,8 @@ mission that has work in it asks first.
 Its tests have to be planned. These rules take the place of the 2 units and the six tests above.
 
 - **Its number fixes a chart of the 28 pairs.** Six are locked, and each of the others costs from 1
-  to 5 units. The autopilot ignores both. Pressing a pair flips its switches, and never fires.
+  to 5 units. The autopilot ignores both. Pressing a pair flips its switches, and never fires. Tab
+  stops once on the chart, and the arrow keys move round it.
 - **A pair that's locked or too dear is refused,** with the reason. Any other may be fired, and no
   test is left only when no unfired, unlocked pair can be paid for.
 - **A survey** is six unlocked pairs that link the switches into two groups of four, such as AB BC CD
@@ -53,8 +54,12 @@ The rules are in site/src/rules. These are proved:
 
 - **Each switch controls exactly one nozzle.** No two share a nozzle, and no nozzle is left without
   one. The player's diagram never has two letters on a nozzle either.
-- **Every test costs a whole number of fuel units,** namely 2. The tank is never overdrawn, no pair
-  is paid for twice, and a test that's refused changes nothing.
+- **Every test costs a whole number of fuel units,** namely 2, or in a Lifeboat its price on the
+  chart. The tank is never overdrawn, no pair is paid for twice, no locked pair is tested, and a test
+  that's refused changes nothing. While the player is working, any other pair fires if it can be
+  paid for, and a test is left just when there's such a pair.
+- **Par is the price of a chart's cheapest survey.** The survey that the rules name has that price,
+  and none has a lower one. The tank holds par plus 4.
 - **No two nozzles in a capsule have the same effect on the instruments,** and only the dead one has
   none. Each reading in the log is the sum of its two switches' real nozzles.
 - **The autopilot chooses its burns from the player's diagram alone.** Two missions with the same
@@ -62,16 +67,17 @@ The rules are in site/src/rules. These are proved:
   their real wiring, readings or fuel. Whether it docks is decided by flying the real capsule.
 - **When the autopilot has a plan, it's right for the diagram.** On a capsule that's wired as the
   diagram says, each burn would push or spin in the intended direction and in no other.
-- **No step of a mission changes its wiring, and only a test touches the fuel or the log.** A miss
-  or a hint is never forgotten. Once the player has docked or given up, no step changes anything.
-  These claims are on the type, so they cover a method that's added later.
+- **No step of a mission changes its wiring or its chart, and only a test touches the fuel or the
+  log.** A miss or a hint is never forgotten. Once the player has docked or given up, no step changes
+  anything. These claims are on the type, so they cover a method that's added later.
 - **While the player is working, a mission tells no more of its wiring than the readings do.** Take
   two that differ only in their numbers and in wirings that both fit the log. They answer each of
   the page's questions alike, and stay alike until a test reads differently or the player launches.
 - **Moving a label disturbs no other,** except a letter that's in the way, which trades places.
-- **A saved mission is loaded only if its capsule is its serial number's, and its stage is true.**
-  It can say "docked" only if its diagram is finished and docks, and "missed" or "given up" only if
-  that's finished and doesn't. Honest play never leads to a mission that fails this check.
+- **A saved mission is loaded only if its capsule and any chart are its serial number's, its fuel
+  matches its log, and its stage is true.** It can say "docked" only if its diagram is finished and
+  docks, and "missed" or "given up" only if that's finished and doesn't. Honest play never leads to a
+  mission that fails this check.
 - **A mission's stars are given as "How to play" says above,** up to the limit that it began with.
   Recording a mission lowers its capsule's limit as described there, and no other's, and no limit
   ever rises. A model's best is the most that's been recorded for it, from 0 to 3.
@@ -90,6 +96,8 @@ Where the proofs stop:
   package.stet stops a view from calling any other method, playing a copy of the mission, building a
   capsule from its serial number or reading the saved text. game.stet and the rules could still pass
   the wiring on, as could a new public field.
+- That proof compares Lifeboats that have the same chart. That a chart is itself no clue rests on
+  `chart_for`, which never looks at the capsule.
 - A save that's edited into another that's consistent is accepted, as when a reading is erased and
   its fuel put back, or a best of one star is made three.
 
@@ -100,16 +108,23 @@ These are checked as the page runs:
   the first Trainer.
 - A random hull, as it's built, to see that the autopilot has a plan whichever nozzle is tagged as
   dead. A test does that for the Trainer's.
+- A Lifeboat's hull, as it's built, to see that no two pairs of its nozzles read alike.
+- A chart, as it's drawn or loaded, to see that it has six locks and a survey.
 
 These are only tested:
 
 - A nozzle's push and spin follow from its place and direction.
-- Six tests are always enough: A with B, C and D, and then E with F, G and H. That's tried on every
-  one of the 39,996 capsules, and a checksum shows that none has changed. Shared links and saved
-  missions both depend on that.
+- In the first four models, six tests are always enough: A with B, C and D, and then E with F, G and
+  H. That's tried on every one of their 39,996 capsules, and a checksum shows that none has changed.
+  Shared links and saved missions both depend on that.
+- In a Lifeboat, every survey at par leaves exactly one wiring. That's tried on all 9,999, with a
+  slow search that also confirms each par, and they have their own checksum. That dearer surveys do
+  too is argued in shipyard.stet, and tried on a sample.
 - The flight itself: that a right diagram docks, that the green outline always does, and when a
   wrong diagram crashes or drifts.
-- That a mission reads back from its saved text.
+- That a mission reads back from its saved text, and that saves from before the Lifeboat load.
+- That the price which is paid is the one that was shown, even if another tab has changed capsule,
+  and that the cheapest survey stays hidden until the mission is over.
 - The count of possible wirings, and when the log says "clash".
 - That the page records each mission that's flown or left, and starts the next with its capsule's
   limit, and that the hangar draws a capsule that hasn't been played.
@@ -128,6 +143,13 @@ These are only tested:
 - Cheating outside the page doesn't matter. The browser's storage has the real wiring, a save that's
   edited consistently is accepted, and a second browser knows nothing of the first.
 - Ground control explains a Trainer's first test unasked, and that costs no star.
+- No two pairs of a Lifeboat's nozzles read alike, so any survey solves it, whatever the wiring.
+  Choosing the chart to suit the wiring would have made it a clue. So each reading has just one
+  explanation, and the hard part is the plan.
+- Locks and prices are drawn evenly, which gives pars from 6 to 20. The old recipe, AB AC AD EF EG
+  EH, happens to make par in seven Lifeboats.
+- Pressing a pair on the chart puts any other switches down, and pressing it again puts its own
+  down. One that's locked or too dear can be pressed too, and Fire then gives the reason.
 
 ## The code
 
@@ -137,3 +159,5 @@ canvases.
 The page uses Stet's look, icons, dialogs, toasts, shortcuts and data table, and extra/sortable's
 `dragging`. It leaves out extra/sortable's lists and boards, since labels trade places on a drawing
 and have no order. It also leaves out the shortcuts' help sheet, whose 19 rows fit in two sentences.
+The chart takes its arrow keys from extra/data_table/cells, but isn't a data table or its grid, since
+it's a triangle of buttons, with no records to sort, select or edit.
