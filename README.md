@@ -59,7 +59,8 @@ The rules are in site/src/rules. These are proved:
   that's refused changes nothing. While the player is working, any other pair fires if it can be
   paid for, and a test is left just when there's such a pair.
 - **Par is the price of a chart's cheapest survey.** The survey that the rules name has that price,
-  and none has a lower one. The tank holds par plus 4.
+  and none has a lower one. The tank holds par plus 4. That survey.stet's definition of a survey
+  matches the one above is only tested, against a slow model.
 - **No two nozzles in a capsule have the same effect on the instruments,** and only the dead one has
   none. Each reading in the log is the sum of its two switches' real nozzles.
 - **The autopilot chooses its burns from the player's diagram alone.** Two missions with the same

@@ -47,6 +47,17 @@ fn group_price(prices: Prices, group: Group) -> Int? {
     + (try prices[group.third.index()])
 }
 
+// Par is reckoned in the prices that the player pays.
+pub proof fn a_group_costs_what_its_pairs_do(chart: Chart, group: Group) {
+  spec parts =
+    (chart.price_of(group.first), chart.price_of(group.second), chart.price_of(group.third))
+  claim match parts {
+    (some(first), some(second), some(third)) =>
+      group_price(chart.prices, group) == first + second + third
+    else => group_price(chart.prices, group) is none
+  }
+}
+
 spec fn survey_price(prices: Prices, survey: Survey) -> Int? {
   (try group_price(prices, survey.one)) + (try group_price(prices, survey.other))
 }
