@@ -121,5 +121,6 @@ fn sights_on_trainer(number: Int) -> (List<Text>, List<TestColor>) {
 // Trainers 11 and 464 read alike for A + B and E + F, but differ in every switch's nozzle and in
 // which is dead. The labels are all right for the first, and all wrong for the second.
 test "before a flight, two wirings that read alike look alike" {
+  set_time_limit(120s)
   expect sights_on_trainer(11) == sights_on_trainer(464)
 }

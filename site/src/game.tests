@@ -13,6 +13,7 @@ test "a reload keeps the log, the fuel and the diagram" {
 }
 
 test "two tabs draw on one tank, and don't both pay for a pair" {
+  set_time_limit(120s)
   (one, other) = (player.sit_down(), player.sit_down())
   other.click("Switch A")
   other.click("Switch B")

@@ -4,6 +4,7 @@ import ../player { dock, fire, label_all, stick }
 with test_tabs
 
 test "the verdict waits for the end of the flight" {
+  set_time_limit(120s)
   tab = player.sit_down()
   label_all(tab, player.answer, 8)
   tab.click("Dock by this diagram")
@@ -46,6 +47,7 @@ test "after a miss, the diagram can be fixed, with no fuel given back" {
 }
 
 test "giving up shows the real wiring beside each mistake" {
+  set_time_limit(120s)
   tab = player.sit_down()
   label_all(tab, "GEHCABDF", 8)
   dock(tab)

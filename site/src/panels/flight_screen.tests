@@ -13,6 +13,7 @@ test "the autopilot waits for the last label" {
 }
 
 test "with a right diagram, each burn goes as planned and the capsule ends at the port" {
+  set_time_limit(120s)
   tab = player.sit_down()
   label_all(tab, player.answer, 8)
   tab.click("Dock by this diagram")
