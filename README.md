@@ -24,12 +24,20 @@ It's written in Stet, whose pages are experimental, and has only been tried in C
 
 Docking earns a star. A wholly right diagram on the first flight earns a second, and doing that in
 six tests without asking for help earns a third. A capsule that you've left can be played afresh
-from its link, but for two stars at most if you'd fired a test in it, and one if you'd flown it.
+from its link, but for two stars at most if you'd fired a test or had a label placed in it, and one
+if you'd flown it.
 
 There are five models, and 9,999 numbered capsules of each. They run from the symmetric Trainer to
 the Derelict, whose diagram has lost its figures, and then the Lifeboat. Share copies a link to
 yours. The browser keeps the mission, your best stars and which capsules you've played. Leaving a
 mission that has work in it asks first.
+
+### A foothold from ground control
+
+While a letter or the DEAD tag is picked up, the tray offers "Ask ground control to place it". That
+moves the label to its right nozzle, as if you had, and the page says where it went. It costs the
+third star, and no fuel. Ground control places one label in each mission, even if that one was right
+already, and you can move it afterwards like any other.
 
 ### The Lifeboat
 
@@ -144,6 +152,11 @@ These are only tested:
 - Cheating outside the page doesn't matter. The browser's storage has the real wiring, a save that's
   edited consistently is accepted, and a second browser knows nothing of the first.
 - Ground control explains a Trainer's first test unasked, and that costs no star.
+- The star that a placed label costs stays lost if the capsule is left and played afresh, as an
+  explanation's does. Otherwise a player could collect the wiring a label at a time, and then earn
+  three stars. The fresh mission has its own offer.
+- What ground control said stays in the tray for the rest of the mission, wherever the label goes,
+  and counts as work. It isn't a reading, so the log's count of wirings ignores it.
 - No two pairs of a Lifeboat's nozzles read alike, so any survey solves it, whatever the wiring.
   Choosing the chart to suit the wiring would have made it a clue. So each reading has just one
   explanation, and the hard part is the plan.
