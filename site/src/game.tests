@@ -1,4 +1,4 @@
-import test_tabs { css }
+import test_tabs { BrowserTab, css }
 import ./player
 
 with test_tabs
@@ -131,4 +131,31 @@ test "a mission, best stars and played capsules from before the Lifeboat load wi
   expect tab.texts(css(".serial")) == ["Freighter 1 Played before: 1 star at most"]
   tab.visit("/?capsule=prototype-5")
   expect tab.texts(css(".serial")) == ["Prototype 5 Played before: 2 stars at most"]
+}
+
+// The page saved these before ground control could place a label.
+const old_derelict: Str = embed "old_saves/derelict.json"
+const old_lifeboat: Str = embed "old_saves/lifeboat.json"
+
+fn reopen(saved: Str) -> BrowserTab {
+  tab = player.sit_down()
+  tab.store(:local, "mission", saved)
+  tab.reload()
+  tab
+}
+
+test "a Derelict from before labels could be placed keeps its log and its explanation" {
+  tab = reopen(old_derelict)
+  expect tab.count(css(".toast")) == 0 and tab.texts(css(".serial")) == ["Derelict 777"]
+  expect tab.texts(css(".log tbody tr")) == ["A + B +1 0 −1 –", "A + C 0 0 −4 –", "A + D 0 +1 −2 –"]
+  tab.click("Show A + B")
+  expect tab.has_text(css(".hint"), "either way round")
+  expect tab.is_visible("Fuel: 6 units") and tab.count(css(".callout .figures")) == 0
+}
+
+test "a Lifeboat from before labels could be placed keeps its fuel and its diagram" {
+  tab = reopen(old_lifeboat)
+  expect tab.count(css(".toast")) == 0 and tab.texts(css(".serial")) == ["Lifeboat 1813"]
+  expect tab.texts(css(".fuel p")) == ["Fuel: 11 units", "Spent: 2 · Par: 9"]
+  expect player.labels_on(tab, 1) == ["A"]
 }
