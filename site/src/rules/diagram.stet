@@ -14,6 +14,11 @@ pub fn Label.name(self) -> Str {
 
 pub const labels: List<Label> = Switch.all.map(switch => Label.letter(switch)) + [Label.dead]
 
+// Where the label belongs, on a capsule that's wired this way.
+pub fn Label.nozzle_in(self, wiring: Wiring) -> NozzleId {
+  if self is :letter(switch) { wiring.nozzle_of(switch) } else { wiring.dead }
+}
+
 // `places` has each switch's nozzle, in the order of the switches.
 pub type Diagram { places: List<NozzleId?>, pub readonly dead: NozzleId? }
   claim @places.size == nozzle_count

@@ -23,6 +23,9 @@ pub type StarLimit = Int where 1 <= it <= 3
 pub type Stage = working | missed | docked | given_up
 pub type Refusal = launched | already_tested | locked | out_of_fuel
 
+// A label that ground control has placed, and the nozzle that it went on.
+pub data Placement { label: Label, nozzle: NozzleId }
+
 pub type Mission {
   pub readonly serial: Serial,
   capsule: Capsule,
@@ -31,6 +34,8 @@ pub type Mission {
   pub readonly diagram: Diagram = Diagram(),
   // The tests that ground control has been asked to explain.
   pub readonly hints: List<Pair> = [],
+  // This stays as it is, wherever the player moves that label afterwards.
+  pub readonly placement: Placement? = none,
   pub readonly has_missed: Bool = false,
   pub readonly stage: Stage = :working,
   // This is lower if the player has tested or flown the same capsule before.
@@ -47,6 +52,13 @@ pub type Mission {
         - @readings.sum(reading => price_on(@chart, reading.pair) else 0)
   // The instruments never lie.
   claim every reading in @readings { reading == @capsule.fire(reading.pair) }
+  // Nor does ground control.
+  claim if @placement is some(placed) {
+    match placed.label {
+      :letter(switch) => placed.nozzle == @capsule.wiring.nozzles[Int(switch)]
+      :dead => placed.nozzle == @capsule.wiring.dead
+    }
+  }
   // No fuel is spent on a pair that has been fired already.
   // allow(slow-guard): there are only 28 pairs.
   claim every later in 0..@readings.size {
@@ -58,9 +70,14 @@ pub type Mission {
   // No step changes the puzzle: its nozzles, its real wiring, its serial number or its chart.
   claim every method { identical(@capsule, old @capsule) and @serial == old @serial }
   claim every method { identical(@chart, old @chart) }
-  // Only a test touches the fuel or the log, and only the player moves a label.
+  // Only a test touches the fuel or the log, and a label moves only when the player says so.
   claim every method except [fire] { @fuel == old @fuel and @readings == old @readings }
-  claim every method except [move_label] { identical(@diagram, old @diagram) }
+  claim every method except [move_label, ask_to_place] { identical(@diagram, old @diagram) }
+  // Ground control places a label only when it's asked to, and never a second.
+  claim every method except [ask_to_place] { @placement == old @placement }
+  claim every method {
+    if old @placement is not none { @placement == old @placement }
+  }
   // A miss or a hint is never forgotten, so a star that it cost can't be won back.
   claim every method {
     if old @has_missed { @has_missed }
@@ -92,7 +109,7 @@ fn full_tank(model: Model, priced: Chart?) -> Int {
 pub fn Mission.new(serial: Serial, star_limit: StarLimit = 3) -> Mission {
   claim result.serial == serial and result.star_limit == star_limit and result.is_genuine()
   claim result.stage == :working and not result.has_missed and result.diagram == Diagram()
-  claim result.readings.is_empty() and result.hints.is_empty()
+  claim result.readings.is_empty() and result.hints.is_empty() and result.placement is none
 
   chart = shipyard.chart_for(serial)
   fuel = full_tank(serial.model, chart)
@@ -206,6 +223,31 @@ pub fn Mission.move_label(edit self, label: Label, to: NozzleId?) {
   if @stage == :working { @diagram.move(label, to) }
 }
 
+// Has ground control stick a label on its right nozzle, unless it has placed one already.
+pub fn Mission.ask_to_place(edit self, label: Label) {
+  claim if old @stage == :working and old @placement is none {
+    @placement is some(placed)
+      and placed.label == label
+      and @diagram.place_of(label) == placed.nozzle
+      and keeps_other_labels(old @diagram, @diagram, label, placed.nozzle)
+  } else {
+    identical(self, old self)
+  }
+
+  claim identical(self, Mission { ..old self, diagram: @diagram, placement: @placement })
+
+  // Help never undoes what the player had right.
+  claim every other: Label {
+    right = other.nozzle_in(@capsule.wiring)
+    if old @diagram.place_of(other) == right { @diagram.place_of(other) == right }
+  }
+
+  if @stage != :working or @placement is not none { return }
+  nozzle = label.nozzle_in(@capsule.wiring)
+  @diagram.move(label, nozzle)
+  @placement = Placement { label, nozzle }
+}
+
 // The capsule as the player believes it to be, once the diagram is finished.
 pub fn Mission.drawn(self) -> Capsule? {
   claim result?.wiring == @diagram.finished()
@@ -288,9 +330,9 @@ pub fn Mission.is_over(self) -> Bool { @stage is :docked | :given_up }
 // Whether there's work that a new mission would throw away.
 pub fn Mission.is_under_way(self) -> Bool {
   spec has_label = any label: Label { @diagram.place_of(label) is not none }
-  claim if @answer() is none and (@fuel < @tank() or has_label) { result }
+  claim if @answer() is none and (@fuel < @tank() or has_label or @placement is not none) { result }
 
-  not @is_over() and (not @readings.is_empty() or @diagram != Diagram())
+  not @is_over() and (not @readings.is_empty() or @diagram != Diagram() or @placement is not none)
 }
 
 pub fn Mission.answer(self) -> Wiring? {
@@ -300,7 +342,7 @@ pub fn Mission.answer(self) -> Wiring? {
 }
 
 // A star for docking, another if the first diagram flown was wholly right, and a third if that was
-// also done within par and without hints.
+// also done within par and without help.
 pub fn Mission.stars(self) -> Int {
   spec is_right = @diagram.dead == @capsule.wiring.dead and every switch: Switch {
     @diagram.place_of(:letter(switch)) == @capsule.wiring.nozzle_of(switch)
@@ -311,9 +353,11 @@ pub fn Mission.stars(self) -> Int {
     none => @readings.size <= 6
   }
 
+  spec is_unaided = @hints.is_empty() and @placement is none
+
   claim 0 <= result <= 3 and (result >= 1) == (@stage == :docked)
   claim (result >= 2) == (result >= 1 and is_right and not @has_missed and @star_limit >= 2)
-  claim (result == 3) == (result >= 2 and is_thrifty and @hints.is_empty() and @star_limit == 3)
+  claim (result == 3) == (result >= 2 and is_thrifty and is_unaided and @star_limit == 3)
 
   if @stage != :docked { return 0 }
   if @has_missed or @diagram.finished() != @capsule.wiring { return 1 }
@@ -323,11 +367,13 @@ pub fn Mission.stars(self) -> Int {
     @readings.size > enough_tests
   }
 
-  min(@star_limit, if is_over_par or not @hints.is_empty() { 2 } else { 3 })
+  had_help = not @hints.is_empty() or @placement is not none
+  min(@star_limit, if is_over_par or had_help { 2 } else { 3 })
 }
 
 // Two missions on the workbench that differ only in their numbers and their real wirings, both of
-// which fit the readings. The two lemmas below say that the player can't tell which they have.
+// which fit the readings and any label that ground control has placed. The two lemmas below say
+// that the player can't tell which they have.
 spec fn look_alike(one: Mission, other: Mission) -> Bool {
   one.stage == :working
     and one.serial.model == other.serial.model
@@ -348,23 +394,39 @@ pub proof fn no_question_gives_the_wiring_away(one: Mission, other: Mission, pai
   claim one.is_under_way() == other.is_under_way()
 }
 
-// Short of a launch, only a test that reads differently can tell the two apart. Even that one costs
-// the same fuel in both.
-pub proof fn only_a_reading_gives_the_wiring_away(one: Mission, other: Mission, step: Step) {
+// Short of a launch, only a test that reads differently can tell the two apart, or the one label
+// that ground control places, if it belongs on different nozzles. Even those cost the same fuel in
+// both.
+pub proof fn only_a_reading_or_a_placement_gives_the_wiring_away(
+  one: Mission,
+  other: Mission,
+  step: Step,
+) {
   require look_alike(one, other) and step != :launch
   claim one.after(step).fuel == other.after(step).fuel
   claim look_alike(one.after(step), other.after(step))
     or step is :fire(pair) and one.capsule.fire(pair) != other.capsule.fire(pair)
+    or step is :ask_to_place(label)
+      and one.placement is none
+      and label.nozzle_in(one.capsule.wiring) != label.nozzle_in(other.capsule.wiring)
 }
 
 // All that a player can do to a mission, for proofs and tests to range over.
-type Step = fire(Pair) | ask_about(Pair) | move_label(Label, NozzleId?) | launch | revise | give_up
+type Step =
+  | fire(Pair)
+  | ask_about(Pair)
+  | ask_to_place(Label)
+  | move_label(Label, NozzleId?)
+  | launch
+  | revise
+  | give_up
 
 fn Mission.after(self, step: Step) -> Mission {
   var next = self
   match step {
     :fire(pair) => _ = next.fire(pair)
     :ask_about(pair) => next.ask_about(pair)
+    :ask_to_place(label) => next.ask_to_place(label)
     :move_label(label, to) => next.move_label(label, to)
     :launch => next.launch()
     :revise => next.revise()

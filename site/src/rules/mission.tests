@@ -82,6 +82,7 @@ test "a mission that has docked can't be reopened, or changed by any other step"
   mission.revise()
   mission.give_up()
   mission.ask_about(pairs[0])
+  mission.ask_to_place(:dead)
   mission.move_label(:dead, none)
   expect not mission.fire(pairs[0])
   expect mission.stage == :docked and mission == docked
@@ -201,4 +202,58 @@ test "a Lifeboat's tank agrees with a plain ledger, whatever is fired" (
   }
 
   expect Mission.from_saved(json.encode(mission)) == mission
+}
+
+test "in every model, a label goes where the answer has it, for the third star and nothing more" (
+  number: shipyard.Number,
+  asked: Label,
+  moves: List<(Label, NozzleId?)>,
+) {
+  for model in Model.all {
+    var mission = Mission(Serial { model, number })
+    var solved = copy mission
+    label(edit solved, 0)
+    for (moved, to) in moves { mission.move_label(moved, to) }
+    var by_hand = copy mission
+    by_hand.move_label(asked, solved.diagram.place_of(asked))
+    mission.ask_to_place(asked)
+    expect mission.diagram == by_hand.diagram and mission.spent() == 0
+    label(edit mission, 0)
+    mission.launch()
+    expect mission.stars() == 2
+  }
+}
+
+test "no second label is placed, whatever the player does after the first" (
+  serial: Serial,
+  first: Label,
+  steps: List<Step>,
+  second: Label,
+) {
+  var mission = Mission(serial)
+  label(edit mission, 1)
+  mission.ask_to_place(first)
+  for step in steps { mission = mission.after(step) }
+  mission.revise()
+  expect mission.after(:ask_to_place(second)) == mission
+}
+
+test "an explanation and a placed label cost the same one star" {
+  var mission = trainer()
+  expect mission.fire(pairs[0])
+  mission.ask_about(pairs[0])
+  mission.ask_to_place(:dead)
+  label(edit mission, 0)
+  mission.launch()
+  expect mission.stars() == 2
+}
+
+test "a save is refused if it has ground control placing a label wrongly" {
+  (asked, right) = each((Label.letter(:a), 4), (Label.dead, 7))
+  text = json.encode(Mission(Serial { model: :trainer, number: 11 }).after(:ask_to_place(asked)))
+  accepted = hull.all_nozzles.filter(
+    nozzle => Mission.from_saved(text.replace(`"nozzle":` + "{right}", `"nozzle":` + "{nozzle}"))
+      is not none
+  )
+  expect accepted == [right]
 }

@@ -6,7 +6,8 @@ import ./shipyard { Model, Serial, highest_number }
 pub type Records {
   // The most that each model has earned, by its name.
   stars: Map<Text, Int> = Map(),
-  // The capsules that the player has fired a test in, and those that they've launched.
+  // The capsules that the player has fired a test or had a label placed in, and those that they've
+  // launched.
   tested: Set<Serial> = Set(),
   flown: Set<Serial> = Set(),
 }
@@ -26,8 +27,8 @@ pub fn Records.best_stars(self, model: Model) -> Int {
   @stars.get(model.name) else 0
 }
 
-// The most stars that a new mission in this capsule can earn. Only one flight is the first, and
-// tests that came from another tank can't be counted toward par.
+// The most stars that a new mission in this capsule can earn. Only one flight is the first, tests
+// that came from another tank can't be counted toward par, and a placed label can be remembered.
 pub fn Records.star_limit(self, serial: Serial) -> StarLimit {
   if @flown.has(serial) { 1 } else if @tested.has(serial) { 2 } else { 3 }
 }
@@ -51,7 +52,7 @@ pub fn Records.note(edit self, mission: Mission) {
   claim @star_limit(mission.serial)
     == if mission.has_missed or mission.answer() is not none {
       1
-    } else if mission.fuel < mission.tank() {
+    } else if mission.fuel < mission.tank() or mission.placement is not none {
       min(2, was)
     } else {
       was
@@ -63,6 +64,6 @@ pub fn Records.note(edit self, mission: Mission) {
 
   serial = mission.serial
   @stars[serial.model.name] = max(mission.stars(), @best_stars(serial.model))
-  if not mission.readings.is_empty() { _ = @tested.add(serial) }
+  if not mission.readings.is_empty() or mission.placement is not none { _ = @tested.add(serial) }
   if mission.has_missed or mission.stage != :working { _ = @flown.add(serial) }
 }
