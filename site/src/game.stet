@@ -55,6 +55,12 @@ pub fn fire(pair: Pair) {
   _ = @saved.change(it => it.chart == shown and it.fire(pair))
 }
 
+// This places nothing if another tab has boarded a capsule other than the one that's shown.
+pub fn ask_to_place(label: Label) {
+  shown = copy @mission.serial
+  @saved.change(it => if it.serial == shown { it.ask_to_place(label) })
+}
+
 pub fn ask_about(pair: Pair) { @saved.change(it => it.ask_about(pair)) }
 pub fn move_label(label: Label, to: NozzleId?) { @saved.change(it => it.move_label(label, to)) }
 pub fn revise() { @saved.change(it => it.revise()) }

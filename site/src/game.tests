@@ -144,18 +144,22 @@ fn reopen(saved: Str) -> BrowserTab {
   tab
 }
 
-test "a Derelict from before labels could be placed keeps its log and its explanation" {
+test "a Derelict from before labels could be placed loses nothing, and has its offer" {
   tab = reopen(old_derelict)
   expect tab.count(css(".toast")) == 0 and tab.texts(css(".serial")) == ["Derelict 777"]
   expect tab.texts(css(".log tbody tr")) == ["A + B +1 0 −1 –", "A + C 0 0 −4 –", "A + D 0 +1 −2 –"]
   tab.click("Show A + B")
   expect tab.has_text(css(".hint"), "either way round")
+  player.ask_to_place(tab, "D")
+  expect player.labels_on(tab, 8) == ["D"]
   expect tab.is_visible("Fuel: 6 units") and tab.count(css(".callout .figures")) == 0
 }
 
-test "a Lifeboat from before labels could be placed keeps its fuel and its diagram" {
+test "a Lifeboat from before labels could be placed loses nothing, and has its offer" {
   tab = reopen(old_lifeboat)
   expect tab.count(css(".toast")) == 0 and tab.texts(css(".serial")) == ["Lifeboat 1813"]
   expect tab.texts(css(".fuel p")) == ["Fuel: 11 units", "Spent: 2 · Par: 9"]
   expect player.labels_on(tab, 1) == ["A"]
+  player.ask_to_place(tab, "A")
+  expect player.labels_on(tab, 2) == ["A"]
 }

@@ -20,6 +20,11 @@ pub fn move(label: Label, to: NozzleId?) {
   cancel()
 }
 
+pub fn ask_to_place(label: Label) {
+  game.ask_to_place(label)
+  cancel()
+}
+
 pub fn press_nozzle(nozzle: NozzleId) {
   if @chosen_label is some(label) {
     move(label, nozzle)

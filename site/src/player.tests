@@ -65,6 +65,13 @@ pub fn stick(tab: BrowserTab, label: Str, nozzle: Int) {
   tab.click("Nozzle {nozzle}")
 }
 
+pub const offer = "Ask ground control to place it"
+
+pub fn ask_to_place(tab: BrowserTab, label: Str) {
+  tab.click("Label {label}")
+  tab.click(offer)
+}
+
 pub fn labels_on(tab: BrowserTab, nozzle: Int) -> List<Text> {
   tab.texts(css("#callout-{nozzle} .tape"))
 }

@@ -121,14 +121,20 @@
   display: grid;
   flex: 1;
   align-content: center;
-  gap: 10px;
-  padding: 12px 8px 8px;
+  gap: 4px;
+  padding: 12px 8px 6px;
   border-radius: 8px;
   background: var(--well);
   color: var(--dim);
   font-size: 0.85rem;
   text-align: center;
   outline: none;
+  container-type: inline-size;
+}
+
+/* If this grew a line after asking, "Or guess the rest" would come up under the player's finger. */
+@container (width < 26rem) {
+  .prompt { align-content: center; min-height: 2lh }
 }
 
 .loose {
@@ -137,7 +143,22 @@
   justify-content: center;
   gap: 10px;
   min-height: 34px;
+  margin-bottom: 4px;
 }
+
+/* Its room is kept while it's empty, so that picking a label up doesn't shift the others. */
+.foothold {
+  display: flex;
+  flex-wrap: wrap;
+  align-items: center;
+  justify-content: center;
+  gap: 0 8px;
+  min-height: 28px;
+
+  small { font-size: 0.72rem }
+}
+
+.placed { color: var(--amber) }
 
 @media (prefers-reduced-motion: no-preference) {
   .loose .tape {

@@ -80,7 +80,7 @@ view Tray() {
     <div class="loose">
       for label in @drawn.loose_labels() key label.name() { <Tape label={label}/> }
     </div>
-    <p role="status">
+    <p class="prompt" role="status">
       if labeling.chosen_label is some(label) {
         "Now choose a nozzle for {label.name()}. "
         if @drawn.place_of(label) is not none {
@@ -95,7 +95,27 @@ view Tray() {
         <button class="link" on.click={labeling.guess_the_rest()}>"Or guess the rest"</button>
       }
     </p>
+    <Foothold/>
   </div>
+}
+
+// Ground control's offer, and then its answer in the same place.
+view Foothold() {
+  <p class="foothold" role="status">
+    if game.mission.placement is some(placed) {
+      <span class="placed">"{placed.label.name()} goes on nozzle {placed.nozzle + 1}."</span>
+    } else if labeling.chosen_label is some(label) {
+      <button
+        class="small"
+        aria-describedby="foothold-cost"
+        on.click={labeling.ask_to_place(label)}
+      >
+        "Ask ground control to place it"
+      </button>
+      " "
+      <small id="foothold-cost">"It costs the third star."</small>
+    }
+  </p>
 }
 
 view DockButton() {

@@ -25,6 +25,9 @@ pub view Help(on.close) {
     <p>
       "That finds the pair, but not which is which. So keep one switch and change its partner. The dead nozzle adds nothing. Six well-chosen tests are always enough."
     </p>
+    <p>
+      "Stuck? Once in each mission, pick up a label and ask ground control to place it. That costs the third star."
+    </p>
     // An example with real letters would be some Lifeboat's cheapest survey.
     <p>
       "In a Lifeboat, a chart prices each pair, and locks six. So plan a survey: six unlocked pairs that link the eight switches into two groups of four. Each group is a chain, like WX XY YZ, or a fan, like WX WY WZ. Any survey finds the wiring. Par is the price of the cheapest, and the tank holds 4 more. Fire any open pairs you like, but the third star needs you to spend par or less."

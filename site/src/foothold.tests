@@ -1,0 +1,182 @@
+// Asking ground control to place a label.
+import json
+import test_tabs { BrowserTab, css, open_blank_tab, wait }
+import ./player { ask_to_place, dock, fire, labels_on, loose_labels, offer, stick }
+import ./rules/mission { Mission }
+import ./rules/shipyard { Serial }
+
+with test_tabs
+
+fn trainer_after(tests: Str) -> BrowserTab {
+  tab = player.sit_down()
+  for letters in tests.words() { fire(tab, letters) }
+  tab
+}
+
+// Picks a label up, sees whether the offer is made, and puts the label down again.
+fn is_offered(tab: BrowserTab, label: Str) -> Bool {
+  tab.click("Label {label}")
+  expect tab.has_text(css(".tray"), "Now choose a nozzle for {label}.")
+  is_shown = tab.is_visible(offer)
+  tab.press("escape")
+  is_shown
+}
+
+fn stars(tab: BrowserTab) -> Int { tab.count(css(".stars .earned")) }
+
+test "a label from the tray is placed for no fuel, and then the offer is gone for good" {
+  set_time_limit(120s)
+  tab = trainer_after("AB AC")
+  expect not tab.is_visible(offer)
+  tab.click("Label A")
+  expect tab.is_visible("It costs the third star.")
+  tab.click(offer)
+  expect labels_on(tab, 5) == ["A"] and tab.is_visible("A goes on nozzle 5.")
+  expect loose_labels(tab) == "B C D E F G H DEAD"
+    and tab.count(css(".tape[aria-pressed=true]")) == 0
+  expect tab.is_visible("Fuel: 12 units") and tab.count(css(".log tbody tr")) == 2
+
+  expect not is_offered(tab, "C")
+  tab.click("Label A")
+  tab.click("Or peel it off")
+  tab.reload()
+  expect not is_offered(tab, "C") and loose_labels(tab) == "A B C D E F G H DEAD"
+  expect tab.is_visible("A goes on nozzle 5.")
+}
+
+test "a letter that's in the way trades places, and no other moves" {
+  set_time_limit(120s)
+  tab = trainer_after("AB AC")
+  for (label, nozzle) in [("A", 1), ("B", 5), ("C", 4)] { stick(tab, label, nozzle) }
+  ask_to_place(tab, "A")
+  expect labels_on(tab, 5) == ["A"] and labels_on(tab, 1) == ["B"] and labels_on(tab, 4) == ["C"]
+}
+
+test "the dead tag is placed beside its letter, and docking earns two stars" {
+  set_time_limit(120s)
+  tab = trainer_after("AB AC AD EF EG EH")
+  for at, letter in player.answer.bytes { stick(tab, "{Char(letter)}", at + 1) }
+  ask_to_place(tab, "DEAD")
+  expect labels_on(tab, 8) == ["F", "DEAD"] and tab.is_visible("DEAD goes on nozzle 8.")
+  dock(tab)
+  expect stars(tab) == 2
+}
+
+test "seeing the offer is free, but asking about a label that's right already still counts" {
+  set_time_limit(5m)
+  asks = each(false, true)
+  tab = trainer_after("AB AC AD EF EG EH")
+  player.label_all(tab, player.answer, 8)
+  expect is_offered(tab, "H")
+  if asks {
+    ask_to_place(tab, "H")
+    expect labels_on(tab, 2) == ["H"] and not is_offered(tab, "H")
+  }
+
+  dock(tab)
+  expect stars(tab) == if asks { 2 } else { 3 }
+}
+
+test "the next mission has its own offer, and a Lifeboat pays no fuel for it" {
+  set_time_limit(120s)
+  tab = trainer_after("AB AC")
+  ask_to_place(tab, "A")
+  tab.visit("/?capsule=lifeboat-1")
+  tab.click("Board")
+  expect tab.count(css(".placed")) == 0
+  fire(tab, "BC", 4)
+  fire(tab, "CG", 2)
+  ask_to_place(tab, "G")
+  expect labels_on(tab, 4) == ["G"] and tab.texts(css(".placed")) == ["G goes on nozzle 4."]
+  expect tab.texts(css(".fuel p")) == ["Fuel: 13 units", "Spent: 6 · Par: 15"]
+}
+
+test "a missed flight neither uses the offer up nor gives it back" {
+  set_time_limit(5m)
+  has_asked = each(false, true)
+  tab = player.sit_down()
+  if has_asked { ask_to_place(tab, "A") }
+  player.label_all(tab, player.answer, 1)
+  dock(tab)
+  tab.click("Fix the diagram")
+  expect is_offered(tab, "DEAD") == not has_asked
+}
+
+test "two tabs share one offer" {
+  set_time_limit(120s)
+  (one, other) = (player.sit_down(), player.sit_down())
+  other.click("Label C")
+  expect other.is_visible(offer)
+  ask_to_place(one, "A")
+  expect not other.is_visible(offer) and other.is_visible("A goes on nozzle 5.")
+}
+
+test "a tab that slept through the asking, or through a change of capsule, places nothing" {
+  set_time_limit(120s)
+  number = each(11, 12)
+  var elsewhere = Mission(Serial { model: :trainer, number })
+  if number == 11 { elsewhere.ask_to_place(:letter(:a)) }
+  tab = player.sit_down()
+  tab.store(:local, "mission", json.encode(elsewhere), is_heard: false)
+  ask_to_place(tab, "C")
+  expect tab.stored(:local, "mission") == json.encode(elsewhere)
+  expect tab.texts(css(".placed")).join("") == if number == 11 { "A goes on nozzle 5." } else { "" }
+}
+
+test "leaving a capsule and coming back doesn't win the third star back" {
+  set_time_limit(120s)
+  tab = player.sit_down()
+  ask_to_place(tab, "A")
+  tab.click("Label A")
+  tab.click("Or peel it off")
+  tab.visit("/?capsule=trainer-3")
+  tab.click("Board")
+  tab.visit("/?capsule=trainer-11")
+  expect tab.texts(css(".serial")) == ["Trainer 11 Played before: 2 stars at most"]
+  expect is_offered(tab, "B")
+}
+
+test "the offer is taken by keyboard, and the focus stays in the tray" {
+  set_time_limit(120s)
+  tab = player.sit_down()
+  tab.focus("Label H")
+  for key in ["enter", "tab", "tab"] { tab.press(key) }
+  expect tab.is_focused(offer)
+  tab.press(each("enter", "space"))
+  expect labels_on(tab, 2) == ["H"] and tab.is_focused(css(".tray"))
+  expect tab.texts(css(".foothold[role=status]")) == ["H goes on nozzle 2."]
+}
+
+test "on a phone, the offer fits and is big enough to tap" {
+  set_time_limit(120s)
+  tab = open_blank_tab()
+  tab.add_touch_screen()
+  tab.resize(each(320, 390, 430), 640)
+  tab.visit("/")
+  tab.tap("Label C")
+  expect not tab.overflows_horizontally(css("html")) and tab.bounding_box(offer).height >= 36.0
+
+  // The offer is scrolled to where the label was, and a tap there at once would be a double tap.
+  wait(1s)
+  tab.tap(offer)
+  expect labels_on(tab, 4) == ["C"] and tab.is_visible("C goes on nozzle 4.")
+}
+
+test "in a narrow tray, pressing the offer twice doesn't also guess the rest" {
+  tab = player.sit_down()
+  tab.resize(360, 2200)
+  tab.click("Label C")
+  tab.point_at(offer, 100.0, 8.0)
+  for _ in 0..2 {
+    tab.pointer_down()
+    tab.pointer_up()
+  }
+
+  expect loose_labels(tab) == "A B D E F G H DEAD"
+}
+
+test "the help mentions the offer and its price" {
+  tab = player.sit_down()
+  tab.click("How to play")
+  expect tab.has_text(css("dialog"), "ask ground control to place it. That costs the third star.")
+}
