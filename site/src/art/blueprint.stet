@@ -6,6 +6,7 @@ import ../rules/motion { Vector }
 import ../rules/nozzle { Nozzle }
 import ./craft
 import ./draw { Pen }
+import ./leader { Peg }
 
 pub const width = 520.0
 pub const height = 470.0
@@ -16,6 +17,11 @@ const center = Vector { x: width / 2.0, y: height / 2.0 }
 // How far the callouts reach in from each edge, and the least distance between their centers.
 const callout_reach = 108.0
 const callout_spacing = 100.0
+
+// A number's circle, how far from its center other lines pass, and the gap between two that do.
+const badge_radius = 11.0
+const clearance = 17.0
+const lane = 4.0
 
 const paper = "#10386b"
 const ink = "#d7e9ff"
@@ -29,14 +35,17 @@ pub fn Blueprint.paint(self, pen: Pen) {
   paint_grid(pen)
   @paint_capsule(pen)
   paint_center_of_mass(pen)
-  for id, y in callout_heights(@hull) { @paint_leader(pen, id, y) }
+  for id, line in sides(@hull).flat_map(leaders) { @paint_leader(pen, id, line) }
 }
 
 // Where the center of each nozzle's callout goes, down the page.
-pub fn callout_heights(hull: Hull) -> List<F64> {
-  wanted = hull.nozzles.map(nozzle => badge(nozzle).y)
-  spread(wanted[..nozzle_count / 2]) + spread(wanted[nozzle_count / 2..])
+pub fn callout_heights(hull: Hull) -> List<F64> { sides(hull).flat_map(heights) }
+
+fn sides(hull: Hull) -> List<List<Nozzle>> {
+  [hull.nozzles[..nozzle_count / 2], hull.nozzles[nozzle_count / 2..]]
 }
+
+fn heights(side: [Nozzle]) -> List<F64> { spread(side.map(nozzle => badge(nozzle).y)) }
 
 // Moves crowded callouts apart, by averaging a push downward with a push upward.
 fn spread(wanted: [F64]) -> List<F64> {
@@ -62,6 +71,38 @@ fn badge(nozzle: Nozzle) -> Vector {
   (jet_x, jet_y) = nozzle.jet()
   jet = Vector { x: F64(jet_x), y: F64(-jet_y) }
   center + (Vector { x: F64(x), y: F64(-y) } + jet / jet.length()) * square
+}
+
+// The line from each of one side's callouts to its nozzle's number. It passes below the numbers
+// that come before its own and above those that come after, so no two lines cross.
+fn leaders(side: [Nozzle]) -> List<List<Vector>> {
+  var lines = List<List<Vector>>()
+  for row, y in heights(side) {
+    inward = if side[row].side == :left { 1.0 } else { -1.0 }
+    from = Vector { x: center.x - inward * (center.x - callout_reach), y }
+    to = badge(side[row])
+    var pegs = List<Peg>()
+    for other, nozzle in side {
+      gap = clearance + lane * F64((other - row).abs() - 1)
+      if other != row {
+        pegs.push(Peg {
+          center: badge(nozzle),
+          offset: inward * if other < row { gap } else { -gap },
+        })
+      }
+    }
+
+    if leader.bends(from, to, pegs).is_empty() {
+      lines.push([from, to])
+    } else {
+      // A bent line may run beside the callouts, so it first steps away from them. A lower one
+      // steps less far, to leave room for those that come down past it.
+      elbow = from + Vector { x: inward * (9.0 - 2.0 * F64(row)) }
+      lines.push([from, elbow] + leader.bends(elbow, to, pegs) + [to])
+    }
+  }
+
+  lines
 }
 
 fn Blueprint.ink_for(self, nozzle: NozzleId) -> Str {
@@ -112,12 +153,10 @@ fn paint_center_of_mass(pen: Pen) {
   }
 }
 
-fn Blueprint.paint_leader(self, pen: Pen, id: NozzleId, callout_y: F64) {
-  nozzle = @hull.nozzles[id]
-  from = badge(nozzle)
-  callout_x = if nozzle.side == :left { callout_reach } else { width - callout_reach }
-  draw.line(pen, [(from.x, from.y), (callout_x, callout_y)], @ink_for(id), 1.0)
-  draw.disc(pen, from.x, from.y, 11.0, paper)
+fn Blueprint.paint_leader(self, pen: Pen, id: NozzleId, line: [Vector]) {
+  number = badge(@hull.nozzles[id])
+  draw.line(pen, line.map(point => (point.x, point.y)), @ink_for(id), 1.0)
+  draw.disc(pen, number.x, number.y, badge_radius, paper)
   draw.stroke(pen, @ink_for(id), 1.5)
-  draw.write(pen, "{id + 1}", from.x, from.y + 1.0, 14, @ink_for(id))
+  draw.write(pen, "{id + 1}", number.x, number.y + 1.0, 14, @ink_for(id))
 }

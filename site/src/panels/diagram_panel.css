@@ -112,6 +112,10 @@
   width: 22cqw;
   border-color: var(--red);
 
+  /* It grows outward, since other callouts' lines may run past its inner edge. */
+  &.left { left: -1cqw }
+  &.right { right: -1cqw }
+
   .socket::after { inset-inline: 4.9cqw 10.8cqw }
   .tape { inset-inline: 4.4cqw 10.3cqw; padding: 0 }
   .tape.dead { inset-inline: 11.7cqw 0.5cqw; font-size: 3.3cqw }
