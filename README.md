@@ -76,23 +76,31 @@ The rules are in site/src/rules. These are proved:
   their real wiring, readings or fuel. Whether it docks is decided by flying the real capsule.
 - **When the autopilot has a plan, it's right for the diagram.** On a capsule that's wired as the
   diagram says, each burn would push or spin in the intended direction and in no other.
+- **A label that ground control places is never wrong.** The first time that a working player asks,
+  that label moves to its real nozzle, by the same rule as any move. No label that was right is
+  disturbed, and neither the fuel nor the log changes.
+- **It places one label at most in a mission, and that mission never earns three stars.** No step
+  forgets or replaces the first, and asking again changes nothing. The first two stars don't depend
+  on having asked.
 - **No step of a mission changes its wiring or its chart, and only a test touches the fuel or the
   log.** A miss or a hint is never forgotten. Once the player has docked or given up, no step changes
   anything. These claims are on the type, so they cover a method that's added later.
-- **While the player is working, a mission tells no more of its wiring than the readings do.** Take
-  two that differ only in their numbers and in wirings that both fit the log. They answer each of
-  the page's questions alike, and stay alike until a test reads differently or the player launches.
+- **While the player is working, a mission tells no more of its wiring than the readings and the one
+  placed label do.** Take two that differ only in their numbers and in wirings that both fit those.
+  They answer each of the page's questions alike, and stay alike until a test reads differently,
+  ground control places its label on different nozzles, or the player launches.
 - **Moving a label disturbs no other,** except a letter that's in the way, which trades places.
 - **A saved mission is loaded only if its capsule and any chart are its serial number's, its fuel
-  matches its log, and its stage is true.** It can say "docked" only if its diagram is finished and
-  docks, and "missed" or "given up" only if that's finished and doesn't. Honest play never leads to a
-  mission that fails this check.
+  matches its log, and its stage and ground control's answer are true.** It can say "docked" only if
+  its diagram is finished and docks, and "missed" or "given up" only if that's finished and doesn't.
+  Honest play never leads to a mission that fails this check.
 - **A mission's stars are given as "How to play" says above,** up to the limit that it began with.
   Recording a mission lowers its capsule's limit as described there, and no other's, and no limit
   ever rises. A model's best is the most that's been recorded for it, from 0 to 3.
 - **No handler starts a new mission unless it has found no work, or the player has said yes to a
-  question.** Any spent fuel or placed label counts as work, until the wiring is shown. That the
-  check and the question are about the very mission that's replaced is only tested.
+  question.** Any spent fuel, label on the diagram or label that ground control has placed counts as
+  work, until the wiring is shown. That the check and the question are about the very mission that's
+  replaced is only tested.
 - **Ground control lists every way that two nozzles could give a reading,** and no others, so the
   real one is among them. The log's prediction matches a test if its letters and the DEAD tag are
   right.
@@ -108,7 +116,7 @@ Where the proofs stop:
 - That proof compares Lifeboats that have the same chart. That a chart is itself no clue rests on
   `chart_for`, which never looks at the capsule.
 - A save that's edited into another that's consistent is accepted, as when a reading is erased and
-  its fuel put back, or a best of one star is made three.
+  its fuel put back, ground control's answer is erased, or a best of one star is made three.
 
 These are checked as the page runs:
 
@@ -131,7 +139,13 @@ These are only tested:
   too is argued in shipyard.stet, and tried on a sample.
 - The flight itself: that a right diagram docks, that the green outline always does, and when a
   wrong diagram crashes or drifts.
-- That a mission reads back from its saved text, and that saves from before the Lifeboat load.
+- That a mission reads back from its saved text, and that saves from earlier pages load, with ground
+  control's offer unused.
+- That the offer stays gone after a reload and in a second tab, and that a tab which missed a change
+  of capsule places nothing. A browser has no lock on its storage, so two tabs that ask within a few
+  milliseconds of each other might both be answered.
+- That each box's line on the diagram reaches its own nozzle's number, and keeps clear of the other
+  numbers, boxes and lines. That's tried on all 495 ways to lay out each side of a hull.
 - That the price which is paid is the one that was shown, even if another tab has changed capsule,
   and that the cheapest survey stays hidden until the mission is over.
 - The count of possible wirings, and when the log says "clash".
