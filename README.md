@@ -62,61 +62,66 @@ The rules are in site/src/rules. These are proved:
 
 - **Each switch controls exactly one nozzle.** No two share a nozzle, and no nozzle is left without
   one. The player's diagram never has two letters on a nozzle either.
-- **Every test costs a whole number of fuel units,** namely 2, or in a Lifeboat its price on the
-  chart. The tank is never overdrawn, no pair is paid for twice, no locked pair is tested, and a test
-  that's refused changes nothing. While the player is working, any other pair fires if it can be
-  paid for, and a test is left just when there's such a pair.
-- **Par is the price of a chart's cheapest survey.** The survey that the rules name has that price,
-  and none has a lower one. The tank holds par plus 4. That survey.stet's definition of a survey
-  matches the one above is only tested, against a slow model.
+- **Every test costs a whole number of fuel units:** 2, or in a Lifeboat its price on the chart. The
+  tank is never overdrawn, no pair is paid for twice, no locked pair is fired, and a refused test
+  changes nothing. At the diagram, any other pair fires if it can be paid for, and a test is left
+  just when there's such a pair.
+- **Par is the price of a chart's cheapest survey,** and the tank holds par plus 4. The survey that's
+  named as cheapest has that price. That the code means by "survey" what "The Lifeboat" says above is
+  only tested.
 - **No two nozzles in a capsule have the same effect on the instruments,** and only the dead one has
   none. Each reading in the log is the sum of its two switches' real nozzles.
 - **The autopilot chooses its burns from the player's diagram alone.** Two missions with the same
-  nozzles and the same labels get the same burns, and the same path for the green outline, whatever
+  nozzles and the same labels get the same burns, and the same green outline in the flight, whatever
   their real wiring, readings or fuel. Whether it docks is decided by flying the real capsule.
-- **When the autopilot has a plan, it's right for the diagram.** On a capsule that's wired as the
-  diagram says, each burn would push or spin in the intended direction and in no other.
-- **A label that ground control places is never wrong.** The first time that a working player asks,
-  that label moves to its real nozzle, by the same rule as any move. No label that was right is
-  disturbed, and neither the fuel nor the log changes.
-- **It places one label at most in a mission, and that mission never earns three stars.** No step
-  forgets or replaces the first, and asking again changes nothing. The first two stars don't depend
-  on having asked.
-- **No step of a mission changes its wiring or its chart, and only a test touches the fuel or the
-  log.** A miss or a hint is never forgotten. Once the player has docked or given up, no step changes
-  anything. These claims are on the type, so they cover a method that's added later.
-- **While the player is working, a mission tells no more of its wiring than the readings and the one
-  placed label do.** Take two that differ only in their numbers and in wirings that both fit those.
-  They answer each of the page's questions alike, and stay alike until a test reads differently,
-  ground control places its label on different nozzles, or the player launches.
+- **The autopilot's plan is right for the wiring that it's given.** On a capsule that's wired that
+  way, each burn would push or spin in the intended direction and in no other. That it's given the
+  diagram just as the player drew it is only tested.
+- **A label that ground control places is never wrong.** The first time that the player asks, that
+  label moves to its real nozzle, as if they had moved it. No label that was right is disturbed, and
+  neither the fuel nor the log changes.
+- **Ground control places one label at most in a mission, and that mission never earns three stars.**
+  Asking again changes nothing, and the first two stars don't depend on having asked.
+- **Nothing in a mission changes its wiring or its chart, and only a test touches the fuel or the
+  log.** A mission never forgets a miss or a hint. Once the player has docked or given up, nothing in
+  it changes at all.
+- **Until a flight, the readings and the one placed label are the only clues to the wiring.** If two
+  wirings both fit those, the rules give the page the same answers for both.
 - **Moving a label disturbs no other,** except a letter that's in the way, which trades places.
-- **A saved mission is loaded only if its capsule and any chart are its serial number's, its fuel
-  matches its log, and its stage and ground control's answer are true.** It can say "docked" only if
-  its diagram is finished and docks, and "missed" or "given up" only if that's finished and doesn't.
+- **A saved mission is loaded only if it's consistent.** Its capsule and any chart are the ones for
+  its number, its fuel matches its log, and its readings and any placed label are right. It can say
+  "docked" only if its diagram docks, and "missed" or "given up" only if that's finished and doesn't.
   Honest play never leads to a mission that fails this check.
 - **A mission's stars are given as "How to play" says above,** up to the limit that it began with.
-  Recording a mission lowers its capsule's limit as described there, and no other's, and no limit
-  ever rises. A model's best is the most that's been recorded for it, from 0 to 3.
-- **No handler starts a new mission unless it has found no work, or the player has said yes to a
-  question.** Any spent fuel, label on the diagram or label that ground control has placed counts as
-  work, until the wiring is shown. That the check and the question are about the very mission that's
-  replaced is only tested.
-- **Ground control lists every way that two nozzles could give a reading,** and no others, so the
-  real one is among them. The log's prediction matches a test if its letters and the DEAD tag are
-  right.
+  Recording a mission lowers that capsule's limit as described there, and no other's, and never
+  raises a limit. A model's best becomes the higher of its old best and that mission's stars. That a
+  new player starts with no stars, and with a limit of three, is only tested.
+- **The page boards a capsule only after finding no work to lose, or getting a yes from the player.**
+  Spent fuel, a label on the diagram and ground control's placed label all count as work, until the
+  wiring is shown. That the question is about the very mission that's replaced, and that nothing but
+  boarding replaces a mission, is only tested.
+- **An explanation lists every way that two nozzles could give a reading,** and no others, so the real
+  one is among them.
+- **A test fits the diagram if its two letters and the DEAD tag are all on their right nozzles.**
+  Right letters may clash while the tag is still in the tray.
 
 Where the proofs stop:
 
-- They're about the rules, and not about what the page draws or which rule it calls. They assume
-  that the code returns, without a number overflowing or the shipyard searching forever.
-- The proof of secrecy lists the mission's questions and steps by name, at the end of mission.stet.
-  package.stet stops a view from calling any other method, playing a copy of the mission, building a
-  capsule from its serial number or reading the saved text. game.stet and the rules could still pass
-  the wiring on, as could a new public field.
-- That proof compares Lifeboats that have the same chart. That a chart is itself no clue rests on
-  `chart_for`, which never looks at the capsule.
+- Apart from the rule on boarding, they're about the rules, and not about what the page draws or
+  which rule it calls. They assume that the code finishes, without a number overflowing or the search
+  for a hull going on forever.
+- They don't cover the browser's storage. If it's full, the page says so, and a reload undoes what
+  wasn't saved, even ground control's one label. If the saved stars can't be read, the limits on
+  played capsules are lost with them. If the saved mission can't be read, Trainer 11 starts with a
+  limit of three, even if it's been played (a bug, in REVIEWS.md).
 - A save that's edited into another that's consistent is accepted, as when a reading is erased and
   its fuel put back, ground control's answer is erased, or a best of one star is made three.
+- The proof about clues covers just the questions and steps that are listed at the end of
+  mission.stet. package.stet stops a view from asking any other, playing a copy of the mission,
+  building a capsule from its number or reading the saved text. game.stet and the rules could still
+  pass the wiring on, as could a new public field.
+- That a Lifeboat's chart is no clue isn't proved. It rests on `chart_for`, which never looks at the
+  capsule.
 
 These are checked as the page runs:
 
