@@ -163,3 +163,19 @@ test "a Lifeboat from before labels could be placed loses nothing, and has its o
   player.ask_to_place(tab, "A")
   expect player.labels_on(tab, 2) == ["A"]
 }
+
+// The page saved this when ground control would place any label.
+const old_placed: Str = embed "old_saves/placed.json"
+
+test "a mission whose readings don't settle its placed label loads as it was" {
+  set_time_limit(120s)
+  tab = reopen(old_placed)
+  expect tab.count(css(".toast")) == 0 and tab.is_visible("No tests yet.")
+  expect player.labels_on(tab, 5) == ["A"] and tab.is_visible("A goes on nozzle 5.")
+  tab.click("Label B")
+  expect tab.has_text(css(".tray"), "Now choose a nozzle") and not tab.is_visible(player.offer)
+  tab.press("escape")
+  player.label_all(tab, player.answer, 8)
+  player.dock(tab)
+  expect tab.count(css(".stars .earned")) == 2
+}
