@@ -180,3 +180,49 @@ test "the help mentions the offer and its price" {
   tab.click("How to play")
   expect tab.has_text(css("dialog"), "ask ground control to place it. That costs the third star.")
 }
+
+fn is_declined(tab: BrowserTab, label: Str) -> Bool {
+  tab.texts(css(".foothold[role=status]")) == ["The readings don't settle {label} yet."]
+}
+
+test "asking about a label that the readings don't settle moves nothing, and costs nothing" {
+  set_time_limit(5m)
+  tab = player.sit_down()
+  ask_to_place(tab, "A")
+  expect is_declined(tab, "A") and loose_labels(tab) == "A B C D E F G H DEAD"
+  tab.visit("/?capsule=trainer-3")
+  expect tab.texts(css(".serial")) == ["Trainer 3"]
+  tab.visit("/?capsule=trainer-11")
+  expect tab.texts(css(".serial")) == ["Trainer 11"]
+
+  // A could be on 5 or 6.
+  fire(tab, "AB")
+  ask_to_place(tab, "A")
+  expect is_declined(tab, "A")
+  for letters in "AC AD EF EG EH".words() { fire(tab, letters) }
+  player.label_all(tab, player.answer, 8)
+  dock(tab)
+  expect stars(tab) == 3
+}
+
+test "a label that was never fired is placed once it's settled by elimination" {
+  set_time_limit(120s)
+  tab = trainer_after("AB AC AD")
+  ask_to_place(tab, "DEAD")
+  expect is_declined(tab, "DEAD")
+  for letters in ["EG", "EH"] { fire(tab, letters) }
+  ask_to_place(tab, "F")
+  expect labels_on(tab, 8) == ["F"] and not is_offered(tab, "DEAD")
+}
+
+test "a right label that the readings don't settle is declined, and stays where it is" {
+  set_time_limit(120s)
+  tab = player.sit_down()
+  tab.visit("/?capsule=derelict-777")
+  for letters in ["AB", "AC", "AD"] { fire(tab, letters) }
+  stick(tab, "B", 4)
+  ask_to_place(tab, "B")
+  expect is_declined(tab, "B") and labels_on(tab, 4) == ["B"]
+  ask_to_place(tab, "D")
+  expect labels_on(tab, 8) == ["D"]
+}
