@@ -394,21 +394,13 @@ pub proof fn no_question_gives_the_wiring_away(one: Mission, other: Mission, pai
   claim one.is_under_way() == other.is_under_way()
 }
 
-// Short of a launch, only a test that reads differently can tell the two apart, or the one label
-// that ground control places, if it belongs on different nozzles. Even those cost the same fuel in
-// both.
-pub proof fn only_a_reading_or_a_placement_gives_the_wiring_away(
-  one: Mission,
-  other: Mission,
-  step: Step,
-) {
+// Short of a launch, only a test that reads differently can tell the two apart. Even that costs the
+// same fuel in both.
+pub proof fn only_a_reading_gives_the_wiring_away(one: Mission, other: Mission, step: Step) {
   require look_alike(one, other) and step != :launch
   claim one.after(step).fuel == other.after(step).fuel
   claim look_alike(one.after(step), other.after(step))
     or step is :fire(pair) and one.capsule.fire(pair) != other.capsule.fire(pair)
-    or step is :ask_to_place(label)
-      and one.placement is none
-      and label.nozzle_in(one.capsule.wiring) != label.nozzle_in(other.capsule.wiring)
 }
 
 // All that a player can do to a mission, for proofs and tests to range over.
