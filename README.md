@@ -34,10 +34,14 @@ mission that has work in it asks first.
 
 ### A foothold from ground control
 
-While a letter or the DEAD tag is picked up, the tray offers "Ask ground control to place it". That
-moves the label to its right nozzle, as if you had, and the page says where it went. It costs the
-third star, and no fuel. Ground control places one label in each mission, even if that one was right
-already, and you can move it afterwards like any other.
+While a letter or the DEAD tag is picked up, the tray offers "Ask ground control to place it". If the
+readings settle that label, it moves to its right nozzle, as if you had moved it, and the page says
+where it went. It costs the third star, and no fuel. Ground control places one label in each mission,
+even if that one was right already, and you can move it afterwards like any other.
+
+A label is settled when every wiring that fits the log has it on the same nozzle, even if only by
+elimination. Your diagram and earlier flights don't count. Of any other label, ground control says
+"The readings don't settle A yet". That moves nothing, costs nothing, and leaves the offer open.
 
 ### The Lifeboat
 
@@ -77,16 +81,18 @@ The rules are in site/src/rules. These are proved:
 - **The autopilot's plan is right for the wiring that it's given.** On a capsule that's wired that
   way, each burn would push or spin in the intended direction and in no other. That it's given the
   diagram just as the player drew it is only tested.
-- **A label that ground control places is never wrong.** The first time that the player asks, that
-  label moves to its real nozzle, as if they had moved it. No label that was right is disturbed, and
-  neither the fuel nor the log changes.
+- **Ground control places a label just when the readings settle it, and never wrongly.** While its
+  offer is open, a settled label moves to its real nozzle, as if the player had moved it. No label
+  that was right is disturbed, and neither the fuel nor the log changes. Asking about a label that
+  isn't settled changes nothing at all.
 - **Ground control places one label at most in a mission, and that mission never earns three stars.**
   Asking again changes nothing, and the first two stars don't depend on having asked.
 - **Nothing in a mission changes its wiring or its chart, and only a test touches the fuel or the
   log.** A mission never forgets a miss or a hint. Once the player has docked or given up, nothing in
   it changes at all.
-- **Until a flight, the readings and the one placed label are the only clues to the wiring.** If two
-  wirings both fit those, the rules give the page the same answers for both.
+- **While the player is working, a mission tells no more of its wiring than the readings do.** If two
+  wirings both fit those, the rules give the page the same answers for both, even when ground control
+  is asked to place a label.
 - **Moving a label disturbs no other,** except a letter that's in the way, which trades places.
 - **A saved mission is loaded only if it's consistent.** Its capsule and any chart are the ones for
   its number, its fuel matches its log, and its readings and any placed label are right. It can say
@@ -119,7 +125,8 @@ Where the proofs stop:
 - The proof about clues covers just the questions and steps that are listed at the end of
   mission.stet. package.stet stops a view from asking any other, playing a copy of the mission,
   building a capsule from its number or reading the saved text. game.stet and the rules could still
-  pass the wiring on, as could a new public field.
+  pass the wiring on, as could a new public field. A mission that an earlier page saved keeps its
+  placed label, even if its readings don't settle that.
 - That a Lifeboat's chart is no clue isn't proved. It rests on `chart_for`, which never looks at the
   capsule.
 
@@ -144,8 +151,7 @@ These are only tested:
   too is argued in shipyard.stet, and tried on a sample.
 - The flight itself: that a right diagram docks, that the green outline always does, and when a
   wrong diagram crashes or drifts.
-- That a mission reads back from its saved text, and that saves from earlier pages load, with ground
-  control's offer unused.
+- That a mission reads back from its saved text, and that saves from earlier pages load as they were.
 - That the offer stays gone after a reload and in a second tab, and that a tab which missed a change
   of capsule places nothing. A browser has no lock on its storage, so two tabs that ask within a few
   milliseconds of each other might both be answered.
@@ -172,10 +178,11 @@ These are only tested:
   edited consistently is accepted, and a second browser knows nothing of the first.
 - Ground control explains a Trainer's first test unasked, and that costs no star.
 - The star that a placed label costs stays lost if the capsule is left and played afresh, as an
-  explanation's does. Otherwise a player could collect the wiring a label at a time, and then earn
-  three stars. The fresh mission has its own offer.
-- What ground control said stays in the tray for the rest of the mission, wherever the label goes,
-  and counts as work. It isn't a reading, so the log's count of wirings ignores it.
+  explanation's does. The fresh mission has its own offer.
+- Where ground control placed a label stays in the tray for the rest of the mission, wherever the
+  label goes, and counts as work. It isn't a reading, so the log's count of wirings ignores it.
+- When ground control declines, the label is put down. That answer isn't saved, and goes once a label
+  or a nozzle is chosen, or there's a new reading.
 - No two pairs of a Lifeboat's nozzles read alike, so any survey solves it, whatever the wiring.
   Choosing the chart to suit the wiring would have made it a clue. So each reading has just one
   explanation, and the hard part is the plan.

@@ -3,6 +3,7 @@ import json
 import test_tabs { BrowserTab, css, open_blank_tab, wait }
 import ./player { ask_to_place, dock, fire, labels_on, loose_labels, offer, stick }
 import ./rules/mission { Mission }
+import ./rules/samples
 import ./rules/shipyard { Serial }
 
 with test_tabs
@@ -94,7 +95,7 @@ test "the next mission has its own offer, and a Lifeboat pays no fuel for it" {
 test "a missed flight neither uses the offer up nor gives it back" {
   set_time_limit(5m)
   has_asked = each(false, true)
-  tab = player.sit_down()
+  tab = trainer_after("AB AC")
   if has_asked { ask_to_place(tab, "A") }
   player.label_all(tab, player.answer, 1)
   dock(tab)
@@ -104,7 +105,7 @@ test "a missed flight neither uses the offer up nor gives it back" {
 
 test "two tabs share one offer" {
   set_time_limit(120s)
-  (one, other) = (player.sit_down(), player.sit_down())
+  (one, other) = (trainer_after("AB AC"), player.sit_down())
   other.click("Label C")
   expect other.is_visible(offer)
   ask_to_place(one, "A")
@@ -115,18 +116,26 @@ test "a tab that slept through the asking, or through a change of capsule, place
   set_time_limit(120s)
   number = each(11, 12)
   var elsewhere = Mission(Serial { model: :trainer, number })
+  for fired in samples.pairs_of("AB AC AD") { expect elsewhere.fire(fired) }
   if number == 11 { elsewhere.ask_to_place(:letter(:a)) }
   tab = player.sit_down()
   tab.store(:local, "mission", json.encode(elsewhere), is_heard: false)
   ask_to_place(tab, "C")
   expect tab.stored(:local, "mission") == json.encode(elsewhere)
-  expect tab.texts(css(".placed")).join("") == if number == 11 { "A goes on nozzle 5." } else { "" }
+  expect tab.texts(css(".foothold")).join("")
+    == if number == 11 { "A goes on nozzle 5." } else { "" }
 }
 
 test "leaving a capsule and coming back doesn't win the third star back" {
   set_time_limit(120s)
   tab = player.sit_down()
-  ask_to_place(tab, "A")
+  if each("asked", "saved with no test") == "asked" {
+    for letters in ["AB", "AC"] { fire(tab, letters) }
+    ask_to_place(tab, "A")
+  } else {
+    tab.store(:local, "mission", player.old_placed)
+  }
+
   tab.click("Label A")
   tab.click("Or peel it off")
   tab.visit("/?capsule=trainer-3")
@@ -138,7 +147,7 @@ test "leaving a capsule and coming back doesn't win the third star back" {
 
 test "the offer is taken by keyboard, and the focus stays in the tray" {
   set_time_limit(120s)
-  tab = player.sit_down()
+  tab = trainer_after("EG EH")
   tab.focus("Label H")
   for key in ["enter", "tab", "tab"] { tab.press(key) }
   expect tab.is_focused(offer)
@@ -153,17 +162,24 @@ test "on a phone, the offer fits and is big enough to tap" {
   tab.add_touch_screen()
   tab.resize(each(320, 390, 430), 640)
   tab.visit("/")
+  tab.set_frame_rate(4)
+  for letters in ["AB", "AC"] { fire(tab, letters) }
+
+  // The label is scrolled to where Fire was, and a tap there at once would be a double tap.
+  wait(1s)
   tab.tap("Label C")
   expect not tab.overflows_horizontally(css("html")) and tab.bounding_box(offer).height >= 36.0
 
-  // The offer is scrolled to where the label was, and a tap there at once would be a double tap.
+  // Likewise, the offer is scrolled to where the label was.
   wait(1s)
   tab.tap(offer)
   expect labels_on(tab, 4) == ["C"] and tab.is_visible("C goes on nozzle 4.")
 }
 
 test "in a narrow tray, pressing the offer twice doesn't also guess the rest" {
-  tab = player.sit_down()
+  set_time_limit(120s)
+  (tests, loose) = each(("AB AC", "A B D E F G H DEAD"), ("", "A B C D E F G H DEAD"))
+  tab = trainer_after(tests)
   tab.resize(360, 2200)
   tab.click("Label C")
   tab.point_at(offer, 100.0, 8.0)
@@ -172,13 +188,14 @@ test "in a narrow tray, pressing the offer twice doesn't also guess the rest" {
     tab.pointer_up()
   }
 
-  expect loose_labels(tab) == "A B D E F G H DEAD"
+  expect loose_labels(tab) == loose
 }
 
-test "the help mentions the offer and its price" {
+test "the help mentions the offer, its price, and which labels it will place" {
   tab = player.sit_down()
   tab.click("How to play")
   expect tab.has_text(css("dialog"), "ask ground control to place it. That costs the third star.")
+  expect tab.has_text(css("dialog"), "It will only place a label that your readings settle")
 }
 
 fn is_declined(tab: BrowserTab, label: Str) -> Bool {
@@ -225,4 +242,14 @@ test "a right label that the readings don't settle is declined, and stays where 
   expect is_declined(tab, "B") and labels_on(tab, 4) == ["B"]
   ask_to_place(tab, "D")
   expect labels_on(tab, 8) == ["D"]
+}
+
+test "ground control's no is gone once there's another reading, or another tab's capsule" {
+  set_time_limit(120s)
+  tests = each("AB", "")
+  tab = trainer_after(tests)
+  ask_to_place(tab, "A")
+  expect is_declined(tab, "A")
+  if tests == "AB" { fire(tab, "AC") } else { player.sit_down().visit("/?capsule=trainer-3") }
+  expect tab.texts(css(".foothold")).join("") == "" and is_offered(tab, "A")
 }

@@ -55,10 +55,15 @@ pub fn fire(pair: Pair) {
   _ = @saved.change(it => it.chart == shown and it.fire(pair))
 }
 
-// This places nothing if another tab has boarded a capsule other than the one that's shown.
-pub fn ask_to_place(label: Label) {
+// This places nothing if another tab has boarded a capsule other than the one that's shown. It
+// returns true if ground control declined, which leaves its offer open.
+pub fn ask_to_place(label: Label) -> Bool {
   shown = copy @mission.serial
-  @saved.change(it => if it.serial == shown { it.ask_to_place(label) })
+  @saved.change(it => {
+    if it.serial != shown { return false }
+    it.ask_to_place(label)
+    it.has_offer()
+  })
 }
 
 pub fn ask_about(pair: Pair) { @saved.change(it => it.ask_about(pair)) }

@@ -160,16 +160,14 @@ test "a Lifeboat from before labels could be placed loses nothing, and has its o
   expect tab.count(css(".toast")) == 0 and tab.texts(css(".serial")) == ["Lifeboat 1813"]
   expect tab.texts(css(".fuel p")) == ["Fuel: 11 units", "Spent: 2 · Par: 9"]
   expect player.labels_on(tab, 1) == ["A"]
+  player.fire(tab, "AC", 1)
   player.ask_to_place(tab, "A")
   expect player.labels_on(tab, 2) == ["A"]
 }
 
-// The page saved this when ground control would place any label.
-const old_placed: Str = embed "old_saves/placed.json"
-
 test "a mission whose readings don't settle its placed label loads as it was" {
   set_time_limit(120s)
-  tab = reopen(old_placed)
+  tab = reopen(player.old_placed)
   expect tab.count(css(".toast")) == 0 and tab.is_visible("No tests yet.")
   expect player.labels_on(tab, 5) == ["A"] and tab.is_visible("A goes on nozzle 5.")
   tab.click("Label B")

@@ -3,15 +3,32 @@
 import page
 import extra/sortable/dragging
 import ./game
+import ./rules/capsule { Reading }
 import ./rules/diagram { Label }
 import ./rules/hull { NozzleId, nozzle_count }
+import ./rules/shipyard { Serial }
 
-type Choice = nothing | label(Label) | nozzle(NozzleId)
+// A label that ground control wouldn't place, and the log that it went by.
+type Declined { label: Label, serial: Serial, readings: List<Reading> }
+
+type Choice = nothing | label(Label) | nozzle(NozzleId) | declined(Declined)
 
 var choice = Choice.nothing
 
 pub live chosen_label: Label? = if @choice is :label(label) { label } else { none }
 pub live chosen_nozzle: NozzleId? = if @choice is :nozzle(nozzle) { nozzle } else { none }
+
+// Another reading might settle the label, so the answer lasts only while the log is the same.
+pub live declined_label: Label? = if @choice is :declined(declined)
+    and declined == declined_now(declined.label) {
+  declined.label
+} else {
+  none
+}
+
+fn declined_now(label: Label) -> Declined {
+  Declined { label, serial: game.mission.serial, readings: game.mission.readings }
+}
 
 pub fn cancel() { @choice = :nothing }
 
@@ -21,8 +38,8 @@ pub fn move(label: Label, to: NozzleId?) {
 }
 
 pub fn ask_to_place(label: Label) {
-  game.ask_to_place(label)
-  cancel()
+  is_declined = game.ask_to_place(label)
+  @choice = if is_declined { :declined(declined_now(label)) } else { :nothing }
 }
 
 pub fn press_nozzle(nozzle: NozzleId) {

@@ -72,6 +72,9 @@ pub fn ask_to_place(tab: BrowserTab, label: Str) {
   tab.click(offer)
 }
 
+// Trainer 11 with A placed and nothing fired, saved when ground control would place any label.
+pub const old_placed: Str = embed "old_saves/placed.json"
+
 pub fn labels_on(tab: BrowserTab, nozzle: Int) -> List<Text> {
   tab.texts(css("#callout-{nozzle} .tape"))
 }

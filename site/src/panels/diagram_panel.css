@@ -162,7 +162,7 @@
   small { font-size: 0.72rem }
 }
 
-.placed { color: var(--amber) }
+.placed, .declined { color: var(--amber) }
 
 @media (prefers-reduced-motion: no-preference) {
   .loose .tape {

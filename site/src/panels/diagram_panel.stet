@@ -114,6 +114,8 @@ view Foothold() {
       </button>
       " "
       <small id="foothold-cost">"It costs the third star."</small>
+    } else if labeling.declined_label is some(label) {
+      <span class="declined">"The readings don't settle {label.name()} yet."</span>
     }
   </p>
 }

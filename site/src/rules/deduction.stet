@@ -1,8 +1,9 @@
 // What follows from the readings. No code here is told the real wiring.
 import ./capsule { Capsule, Reading }
+import ./diagram { Diagram, Label, labels }
 import ./effect { Effect }
 import ./hull { Hull, NozzleId, nozzle_count }
-import ./wiring { Pair, Switch }
+import ./wiring { Pair, Switch, Wiring }
 
 // One way that a reading could have come about.
 pub type Cause = both(NozzleId, NozzleId) | with_dead(NozzleId)
@@ -101,4 +102,95 @@ fn could_fit(effects: [Effect], places: [NozzleId?], reading: Reading) -> Bool {
   first = places[Int(reading.pair.first)] else return true
   second = places[Int(reading.pair.second)] else return true
   effects[first].plus(effects[second]) == reading.effect
+}
+
+// Whether a capsule that's wired this way would give all these readings.
+pub spec fn fits(wiring: Wiring, hull: Hull, readings: [Reading]) -> Bool {
+  every reading in readings { Capsule { hull, wiring }.fire(reading.pair) == reading }
+}
+
+// The nozzle that a label is on in every wiring that fits the readings, if there is one.
+pub fn settled_nozzle(hull: Hull, readings: [Reading], label: Label) -> NozzleId? {
+  claim if result is some(nozzle) {
+    every wiring: Wiring {
+      if fits(wiring, hull, readings) { label.nozzle_in(wiring) == nozzle }
+    }
+  }
+
+  claim if result is none {
+    every one: Wiring {
+      if fits(one, hull, readings) {
+        any other: Wiring {
+          fits(other, hull, readings) and label.nozzle_in(other) != label.nozzle_in(one)
+        }
+      }
+    }
+  }
+
+  found = label.nozzle_in(try find_wiring(hull, readings, Diagram()))
+  for nozzle in 0..nozzle_count {
+    if nozzle == found { continue }
+    var rival = Diagram()
+    rival.move(label, nozzle)
+    if find_wiring(hull, readings, rival) is not none { return none }
+  }
+
+  found
+}
+
+// Whether the wiring has each label that's on the sketch in the same place.
+spec fn follows(wiring: Wiring, sketch: Diagram) -> Bool {
+  every label: Label {
+    if sketch.place_of(label) is some(nozzle) { label.nozzle_in(wiring) == nozzle }
+  }
+}
+
+// A way to finish the sketch that fits the readings, if there is one.
+fn find_wiring(hull: Hull, readings: [Reading], sketch: Diagram) -> Wiring? {
+  claim if result is some(found) { fits(found, hull, readings) and follows(found, sketch) }
+  claim if result is none {
+    every wiring: Wiring {
+      not (fits(wiring, hull, readings) and follows(wiring, sketch))
+    }
+  }
+
+  if sketch.dead is not none
+      and readings.any(
+        reading => sketch.predict(hull, reading.pair) is some(effect) and effect != reading.effect
+      ) {
+    return none
+  }
+
+  label = next_to_try(readings, sketch) else return sketch.finished()
+  for nozzle in 0..nozzle_count {
+    invariant every wiring: Wiring {
+      if fits(wiring, hull, readings) and follows(wiring, sketch) {
+        label.nozzle_in(wiring) >= nozzle
+      }
+    }
+
+    if label != :dead and sketch.switch_at(nozzle) is not none { continue }
+    var tried = copy sketch
+    tried.move(label, nozzle)
+    if find_wiring(hull, readings, tried) is some(found) { return found }
+  }
+
+  none
+}
+
+// The dead tag and the fired switches come first, so that a wrong guess soon meets a reading.
+fn next_to_try(readings: [Reading], sketch: Diagram) -> Label? {
+  claim if result is some(label) { sketch.place_of(label) is none }
+  claim if result is none {
+    every label: Label { sketch.place_of(label) is not none }
+  }
+
+  if sketch.dead is none { return :dead }
+  for reading in readings {
+    for switch in [reading.pair.first, reading.pair.second] {
+      if sketch.place_of(:letter(switch)) is none { return :letter(switch) }
+    }
+  }
+
+  labels.first_where(label => sketch.place_of(label) is none)
 }

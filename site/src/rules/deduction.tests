@@ -1,5 +1,5 @@
 import ./samples { in_order, pair, symmetric_capsule }
-import ./shipyard { Serial }
+import ./shipyard { Model, Serial }
 
 test "a reading may have one cause or several" {
   hull = Hull.symmetric()
@@ -57,4 +57,24 @@ test "on any capsule, the next test's possible readings divide the wirings betwe
   }
 
   expect total >= 1 and total == count_wirings(real.hull, readings)
+}
+
+test "a label is settled just when trying every wiring leaves it one nozzle" {
+  set_time_limit(120s)
+  (model, number) = each((Model.trainer, 11), (Model.derelict, 777))
+  real = shipyard.build(Serial { model, number })
+  var left = orders_of(in_order)
+    .flat_map(order => in_order.filter_map(dead => Wiring.from_nozzles(order, dead)))
+  var readings = List<Reading>()
+  for fired in samples.pairs_of("AB AC AD EG EH EF") {
+    reading = real.fire(fired)
+    readings.push(reading)
+    left.retain(wiring => Capsule { ..real, wiring }.fire(fired) == reading)
+    for label in labels {
+      right = label.nozzle_in(real.wiring)
+      is_settled = left.all(wiring => label.nozzle_in(wiring) == right)
+      expect settled_nozzle(real.hull, readings, label)
+        == if is_settled { some(right) } else { none }
+    }
+  }
 }

@@ -3,6 +3,7 @@ import json { Json }
 import ./autopilot { Burn }
 import ./capsule { Capsule, Reading }
 import ./chart { Chart }
+import ./deduction { fits }
 import ./diagram { Diagram, Label, keeps_other_labels }
 import ./flight { Flight, Outcome }
 import ./hull { Hull, NozzleId }
@@ -34,7 +35,8 @@ pub type Mission {
   pub readonly diagram: Diagram = Diagram(),
   // The tests that ground control has been asked to explain.
   pub readonly hints: List<Pair> = [],
-  // This stays as it is, wherever the player moves that label afterwards.
+  // This stays as it is, wherever the player moves that label afterwards. An older save may have
+  // one that its readings don't settle.
   pub readonly placement: Placement? = none,
   pub readonly has_missed: Bool = false,
   pub readonly stage: Stage = :working,
@@ -223,9 +225,21 @@ pub fn Mission.move_label(edit self, label: Label, to: NozzleId?) {
   if @stage == :working { @diagram.move(label, to) }
 }
 
-// Has ground control stick a label on its right nozzle, unless it has placed one already.
+// Whether every wiring that fits the log has the label where it really is.
+spec fn Mission.settles(self, label: Label) -> Bool {
+  every wiring: Wiring {
+    if fits(wiring, @capsule.hull, @readings) {
+      label.nozzle_in(wiring) == label.nozzle_in(@capsule.wiring)
+    }
+  }
+}
+
+// Whether ground control has yet to place its one label.
+pub fn Mission.has_offer(self) -> Bool { @stage == :working and @placement is none }
+
+// Has ground control stick a label on its right nozzle, if the readings settle which that is.
 pub fn Mission.ask_to_place(edit self, label: Label) {
-  claim if old @stage == :working and old @placement is none {
+  claim if old @stage == :working and old @placement is none and old @settles(label) {
     @placement is some(placed)
       and placed.label == label
       and @diagram.place_of(label) == placed.nozzle
@@ -242,8 +256,8 @@ pub fn Mission.ask_to_place(edit self, label: Label) {
     if old @diagram.place_of(other) == right { @diagram.place_of(other) == right }
   }
 
-  if @stage != :working or @placement is not none { return }
-  nozzle = label.nozzle_in(@capsule.wiring)
+  if not @has_offer() { return }
+  nozzle = deduction.settled_nozzle(@capsule.hull, @readings, label) else return
   @diagram.move(label, nozzle)
   @placement = Placement { label, nozzle }
 }
@@ -372,8 +386,7 @@ pub fn Mission.stars(self) -> Int {
 }
 
 // Two missions on the workbench that differ only in their numbers and their real wirings, both of
-// which fit the readings and any label that ground control has placed. The two lemmas below say
-// that the player can't tell which they have.
+// which fit the readings. The two lemmas below say that the player can't tell which they have.
 spec fn look_alike(one: Mission, other: Mission) -> Bool {
   one.stage == :working
     and one.serial.model == other.serial.model
@@ -391,7 +404,7 @@ pub proof fn no_question_gives_the_wiring_away(one: Mission, other: Mission, pai
   claim one.refusal(pair) == other.refusal(pair)
   claim one.price_of(pair) == other.price_of(pair) and one.has_test_left() == other.has_test_left()
   claim one.tank() == other.tank() and one.spent() == other.spent()
-  claim one.is_under_way() == other.is_under_way()
+  claim one.is_under_way() == other.is_under_way() and one.has_offer() == other.has_offer()
 }
 
 // Short of a launch, only a test that reads differently can tell the two apart. Even that costs the

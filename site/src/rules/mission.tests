@@ -17,6 +17,12 @@ fn label(edit mission: Mission, shift: Int) {
   mission.move_label(:dead, wiring.dead)
 }
 
+// Fires six tests that leave one wiring, and that the third star allows.
+fn survey(edit mission: Mission) {
+  plan = mission.chart?.cheapest_survey().pairs()
+  for fired in plan else pairs[..6] { expect mission.fire(fired) }
+}
+
 test "each model without a chart has fuel for as many tests as its summary says" {
   for at, model in Model.all.filter(model => model != :lifeboat) {
     var mission = Mission(Serial { model, number: 7 })
@@ -76,6 +82,7 @@ test "there's no going back after seeing the answer" {
 
 test "a mission that has docked can't be reopened, or changed by any other step" {
   var mission = trainer()
+  survey(edit mission)
   label(edit mission, 0)
   mission.launch()
   docked = copy mission
@@ -84,7 +91,7 @@ test "a mission that has docked can't be reopened, or changed by any other step"
   mission.ask_about(pairs[0])
   mission.ask_to_place(:dead)
   mission.move_label(:dead, none)
-  expect not mission.fire(pairs[0])
+  expect not mission.fire(pairs[6])
   expect mission.stage == :docked and mission == docked
 }
 
@@ -211,13 +218,14 @@ test "in every model, a label goes where the answer has it, for the third star a
 ) {
   for model in Model.all {
     var mission = Mission(Serial { model, number })
+    survey(edit mission)
     var solved = copy mission
     label(edit solved, 0)
     for (moved, to) in moves { mission.move_label(moved, to) }
     var by_hand = copy mission
     by_hand.move_label(asked, solved.diagram.place_of(asked))
     mission.ask_to_place(asked)
-    expect mission.diagram == by_hand.diagram and mission.spent() == 0
+    expect mission.diagram == by_hand.diagram and mission.fuel == by_hand.fuel
     label(edit mission, 0)
     mission.launch()
     expect mission.stars() == 2
@@ -231,6 +239,7 @@ test "no second label is placed, whatever the player does after the first" (
   second: Label,
 ) {
   var mission = Mission(serial)
+  survey(edit mission)
   label(edit mission, 1)
   mission.ask_to_place(first)
   for step in steps { mission = mission.after(step) }
@@ -240,9 +249,10 @@ test "no second label is placed, whatever the player does after the first" (
 
 test "an explanation and a placed label cost the same one star" {
   var mission = trainer()
-  expect mission.fire(pairs[0])
+  survey(edit mission)
   mission.ask_about(pairs[0])
   mission.ask_to_place(:dead)
+  expect mission.placement is not none
   label(edit mission, 0)
   mission.launch()
   expect mission.stars() == 2
@@ -250,7 +260,9 @@ test "an explanation and a placed label cost the same one star" {
 
 test "a save is refused if it has ground control placing a label wrongly" {
   (asked, right) = each((Label.letter(:a), 4), (Label.dead, 7))
-  text = json.encode(Mission(Serial { model: :trainer, number: 11 }).after(:ask_to_place(asked)))
+  var mission = Mission(Serial { model: :trainer, number: 11 })
+  survey(edit mission)
+  text = json.encode(mission.after(:ask_to_place(asked)))
   accepted = hull.all_nozzles.filter(
     nozzle => Mission.from_saved(text.replace(`"nozzle":` + "{right}", `"nozzle":` + "{nozzle}"))
       is not none
