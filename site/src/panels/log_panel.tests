@@ -25,6 +25,25 @@ test "the log checks the diagram against the reading, and not against the answer
   expect tab.texts(css(".check")) == ["clash"]
 }
 
+test "while the dead tag is in the tray, the log says which nozzle would have to be dead" {
+  set_time_limit(120s)
+  tab = player.sit_down()
+  fire(tab, "EF")
+  stick(tab, "E", 3)
+  for (label, nozzle, check) in [
+    ("F", 8, "fits if 8 is dead"),
+    ("F", 4, "fits if 4 is dead"),
+    ("F", 8, "fits if 8 is dead"),
+    ("E", 2, "clash"),
+    ("E", 3, "fits if 8 is dead"),
+    ("DEAD", 8, "fits"),
+    ("DEAD", 1, "clash"),
+  ] {
+    stick(tab, label, nozzle)
+    expect tab.texts(css(".check")) == [check]
+  }
+}
+
 test "the count of wirings falls with each test, down to one" {
   tab = player.sit_down()
   expect tab.texts(css(".suspects")) == ["322,560 wirings are still possible"]
