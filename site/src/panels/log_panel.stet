@@ -68,11 +68,9 @@ view Cell(reading: Reading, field: Str) {
 }
 
 view Check(reading: Reading) {
-  match game.mission.diagram.predict(game.mission.hull(), reading.pair) {
-    none => <span class="check">"–"</span>
-    some(predicted) if predicted == reading.effect => <span class="check fits">
-      <Icon name={icons.check}/>"fits"
-    </span>
-    some(_) => <span class="check clashes"><Icon name={icons.x}/>"clash"</span>
+  match game.mission.diagram.judge(game.mission.hull(), reading) {
+    :unplaced => <span class="check">"–"</span>
+    :fits => <span class="check fits"><Icon name={icons.check}/>"fits"</span>
+    :clashes => <span class="check clashes"><Icon name={icons.x}/>"clash"</span>
   }
 }

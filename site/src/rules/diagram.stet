@@ -1,6 +1,6 @@
 // The player's diagram: where they've stuck each label so far.
 import json { Json }
-import ./capsule { Capsule }
+import ./capsule { Capsule, Reading }
 import ./effect { Effect }
 import ./hull { Hull, NozzleId, all_nozzles, nozzle_count }
 import ./wiring { Pair, Switch, Wiring }
@@ -99,12 +99,22 @@ pub fn Diagram.predict(self, hull: Hull, pair: Pair) -> Effect? {
   hull.effect_of(first, @dead).plus(hull.effect_of(second, @dead))
 }
 
-// The log never says "clash" of a test whose two letters are right, if the dead tag is too.
+// What the log says of a test, beside the diagram.
+pub type Verdict = unplaced | fits | clashes
+
+pub fn Diagram.judge(self, hull: Hull, reading: Reading) -> Verdict {
+  predicted = @predict(hull, reading.pair) else return :unplaced
+  if predicted == reading.effect { :fits } else { :clashes }
+}
+
+// The log never says "clash" of two right letters, unless the dead tag is on a wrong nozzle.
 pub proof fn right_labels_fit(diagram: Diagram, real: Capsule, pair: Pair) {
   require diagram.place_of(:letter(pair.first)) == real.wiring.nozzle_of(pair.first)
   require diagram.place_of(:letter(pair.second)) == real.wiring.nozzle_of(pair.second)
-  require diagram.dead == real.wiring.dead
-  claim diagram.predict(real.hull, pair) == real.fire(pair).effect
+
+  spec verdict = diagram.judge(real.hull, real.fire(pair))
+  claim if diagram.dead == real.wiring.dead { verdict == :fits }
+  claim if diagram.dead is none { verdict != :clashes }
 }
 
 pub fn Diagram.is_finished(self) -> Bool {
