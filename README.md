@@ -16,7 +16,8 @@ It's written in Stet, whose pages are experimental, and has only been tried in C
 1. **Flip two switches and fire.** Three dials show the sum of the two nozzles' sideways push,
    fore–aft push and spin. A test costs 2 units of fuel, and replaying an old one is free.
 2. **Read the log.** It checks each reading against your diagram, and counts the wirings that are
-   still possible. Ground control will explain a reading if you ask.
+   still possible. While the DEAD tag is in the tray, a test that would fit with the tag beside one of
+   its letters says so, as in "fits if 8 is dead". Ground control will explain a reading if you ask.
 3. **Label the nozzles,** by dragging, by pressing a label and then a nozzle, or with the keys that
    "How to play" lists. The dead nozzle gets the DEAD tag as well as its letter.
 4. **Dock.** After a miss, you can go back to the diagram with the fuel that's left, or give up and
@@ -108,8 +109,9 @@ The rules are in site/src/rules. These are proved:
   boarding replaces a mission, is only tested.
 - **An explanation lists every way that two nozzles could give a reading,** and no others, so the real
   one is among them.
-- **A test fits the diagram if its two letters and the DEAD tag are all on their right nozzles.**
-  Right letters may clash while the tag is still in the tray.
+- **The log never says "clash" of two right letters, unless DEAD is on a wrong nozzle.** With the tag
+  right too, it says "fits". It says "fits if 8 is dead" just when the tag is in the tray, one of the
+  test's letters is on 8, and the diagram would give that reading with the tag there.
 
 Where the proofs stop:
 
@@ -159,7 +161,8 @@ These are only tested:
   numbers, boxes and lines. That's tried on all 495 ways to lay out each side of a hull.
 - That the price which is paid is the one that was shown, even if another tab has changed capsule,
   and that the cheapest survey stays hidden until the mission is over.
-- The count of possible wirings, and when the log says "clash".
+- The count of possible wirings, and that a diagram with wrong labels predicts the right sum, which
+  decides whether they clash.
 - That the page records each mission that's flown or left, and starts the next with its capsule's
   limit, and that the hangar draws a capsule that hasn't been played.
 - All that the page shows and does, including sample pixels of each drawing, and that two wirings

@@ -42,6 +42,14 @@
 .fits { color: var(--green) }
 .clashes { color: var(--red) }
 
+/* In a narrow log this takes two lines, within the height of a row. */
+.fits-if {
+  color: var(--amber);
+  font-size: 0.8rem;
+  line-height: 1.1;
+  white-space: normal;
+}
+
 .log .suspects {
   color: var(--dim);
   font-size: 0.9rem;

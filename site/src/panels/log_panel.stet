@@ -71,6 +71,7 @@ view Check(reading: Reading) {
   match game.mission.diagram.judge(game.mission.hull(), reading) {
     :unplaced => <span class="check">"–"</span>
     :fits => <span class="check fits"><Icon name={icons.check}/>"fits"</span>
+    :fits_if_dead(nozzle) => <span class="check fits-if">"fits if {nozzle + 1} is dead"</span>
     :clashes => <span class="check clashes"><Icon name={icons.x}/>"clash"</span>
   }
 }

@@ -44,6 +44,23 @@ test "while the dead tag is in the tray, the log says which nozzle would have to
   }
 }
 
+test "a test that fits if a nozzle is dead neither overflows the log nor makes it taller" {
+  set_time_limit(5m)
+  tab = player.sit_down()
+  for letters in ["AC", "AB", "EF"] { fire(tab, letters) }
+  stick(tab, "E", 3)
+  for width in [320, 390, 740, 1080] {
+    tab.resize(width, 900)
+    height = tab.bounding_box(css(".log tbody")).height
+    stick(tab, "F", 8)
+    expect tab.is_visible("fits if 8 is dead")
+    expect not tab.overflows_horizontally(css("html, .readings, .readings div"))
+    expect (tab.bounding_box(css(".log tbody")).height - height).abs() < 0.1
+    tab.click("Label F")
+    tab.click("Or peel it off")
+  }
+}
+
 test "the count of wirings falls with each test, down to one" {
   tab = player.sit_down()
   expect tab.texts(css(".suspects")) == ["322,560 wirings are still possible"]

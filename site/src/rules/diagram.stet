@@ -100,11 +100,30 @@ pub fn Diagram.predict(self, hull: Hull, pair: Pair) -> Effect? {
 }
 
 // What the log says of a test, beside the diagram.
-pub type Verdict = unplaced | fits | clashes
+pub type Verdict = unplaced | fits | fits_if_dead(NozzleId) | clashes
 
 pub fn Diagram.judge(self, hull: Hull, reading: Reading) -> Verdict {
+  claim (result == :unplaced) == (@predict(hull, reading.pair) is none)
+  claim (result == :fits) == (@predict(hull, reading.pair) == reading.effect)
+  claim every nozzle: NozzleId {
+    (result == :fits_if_dead(nozzle))
+      == (@dead is none
+        and (@place_of(:letter(reading.pair.first)) == nozzle
+          or @place_of(:letter(reading.pair.second)) == nozzle)
+        and Diagram { ..self, dead: nozzle }.predict(hull, reading.pair) == reading.effect)
+  }
+
   predicted = @predict(hull, reading.pair) else return :unplaced
-  if predicted == reading.effect { :fits } else { :clashes }
+  if predicted == reading.effect { return :fits }
+  if @dead is not none { return :clashes }
+  var tagged = copy self
+  for switch in [reading.pair.first, reading.pair.second] {
+    nozzle = @place_of(:letter(switch)) else panic("a prediction needs both letters")
+    tagged.dead = nozzle
+    if tagged.predict(hull, reading.pair) == reading.effect { return :fits_if_dead(nozzle) }
+  }
+
+  :clashes
 }
 
 // The log never says "clash" of two right letters, unless the dead tag is on a wrong nozzle.
