@@ -1,4 +1,4 @@
-import test_tabs { css }
+import test_tabs { BrowserTab, css, open_blank_tab }
 import ./player { labels_on, loose_labels, stick }
 
 with test_tabs
@@ -105,4 +105,73 @@ test "the dead tag covers neither its nozzle's figures nor its letter" {
     expect tag.y + tag.height <= tab.bounding_box(css("#callout-6 .figures")).y
     expect tag.x >= letter.x + letter.width
   }
+}
+
+type Hand = mouse | finger
+
+// A point of the drawing, in squares from the capsule's center. That's at (260, 235) in a drawing
+// that's 520 wide, where a square is 42.
+data Spot { right: F64, ahead: F64 }
+
+fn Spot.in_pixels(self, tab: BrowserTab) -> (F64, F64) {
+  scale = tab.bounding_box(css("#blueprint")).width / 520.0
+  ((260.0 + 42.0 * @right) * scale, (235.0 - 42.0 * @ahead) * scale)
+}
+
+fn press_at(tab: BrowserTab, hand: Hand, spot: Spot) {
+  (x, y) = spot.in_pixels(tab)
+  if hand == :mouse {
+    tab.point_at(css("#blueprint"), x, y)
+    tab.pointer_down()
+    tab.pointer_up()
+  } else {
+    tab.finger_down(css("#blueprint"), x, y)
+    tab.finger_up()
+  }
+}
+
+fn drag_to(tab: BrowserTab, hand: Hand, label: Str, spot: Spot) {
+  (x, y) = spot.in_pixels(tab)
+  if hand == :mouse {
+    tab.hover("Label {label}")
+    tab.pointer_down()
+    tab.point_at(css("#blueprint"), x, y)
+    tab.pointer_up()
+  } else {
+    tab.finger_down("Label {label}", 10.0, 10.0)
+    tab.finger_move(css("#blueprint"), x, y)
+    tab.finger_up()
+  }
+}
+
+// The phone is tall, so that nothing has to be scrolled to.
+fn open_on_phone(slug: Str) -> BrowserTab {
+  tab = open_blank_tab()
+  tab.add_touch_screen()
+  tab.resize(320, 2200)
+  tab.visit("/?capsule={slug}")
+  tab
+}
+
+test "a nozzle's circled number and its bell take a label, and the capsule's center doesn't" {
+  set_time_limit(120s)
+  tab = player.sit_down()
+  stick(tab, "A", 1)
+  drag_to(tab, :mouse, "A", Spot { right: 1.0, ahead: 4.0 })
+  expect labels_on(tab, 5) == ["A"]
+  tab.click("Label B")
+  press_at(tab, :mouse, Spot { right: 2.4, ahead: -3.0 })
+  expect labels_on(tab, 7) == ["B"]
+  press_at(tab, :mouse, Spot { right: -2.0, ahead: 3.0 })
+  tab.click("Label DEAD")
+  expect labels_on(tab, 2) == ["DEAD"]
+  drag_to(tab, :mouse, "A", Spot { right: 0.0, ahead: 0.0 })
+  expect loose_labels(tab) == "A C D E F G H"
+}
+
+test "on a phone, a circled number takes a label where three nozzles share a corner" {
+  tab = open_on_phone("derelict-777")
+  tab.tap("Label C")
+  press_at(tab, :finger, Spot { right: 1.7, ahead: 3.7 })
+  expect labels_on(tab, 6) == ["C"]
 }
