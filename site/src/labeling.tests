@@ -1,5 +1,6 @@
-import test_tabs { BrowserTab, css, open_blank_tab }
+import test_tabs { BrowserTab, css, open_blank_tab, open_tab }
 import ./player { labels_on, loose_labels, stick }
+import ./rules/shipyard { Serial }
 
 with test_tabs
 
@@ -174,4 +175,36 @@ test "on a phone, a circled number takes a label where three nozzles share a cor
   tab.tap("Label C")
   press_at(tab, :finger, Spot { right: 1.7, ahead: 3.7 })
   expect labels_on(tab, 6) == ["C"]
+}
+
+type Gesture = drop | label_first | nozzle_first
+
+test "every drawn nozzle acts as its box does, whichever part, hand and gesture is used" {
+  set_time_limit(10m)
+  hand = each(Hand.mouse, Hand.finger)
+  (gesture, slug) = each(
+    (Gesture.drop, "lifeboat-1813"),
+    (Gesture.label_first, "derelict-777"),
+    (Gesture.nozzle_first, "prototype-333"),
+  )
+  tab = if hand == :finger { open_on_phone(slug) } else { open_tab("/?capsule={slug}") }
+  serial = Serial.from_slug(slug) else panic("that isn't a capsule")
+  for id, nozzle in shipyard.build(serial).hull.nozzles {
+    ((x, y), (jet_x, jet_y)) = (nozzle.position(), nozzle.jet())
+
+    // The number is a square out along the jet, and the bell reaches over half of the way.
+    for (label, out) in [("A", 1.0), ("DEAD", 0.4)] {
+      stretch = out / F64(jet_x).hypot(F64(jet_y))
+      spot = Spot { right: F64(x) + F64(jet_x) * stretch, ahead: F64(y) + F64(jet_y) * stretch }
+      if gesture == :drop {
+        drag_to(tab, hand, label, spot)
+      } else {
+        if gesture == :nozzle_first { press_at(tab, hand, spot) }
+        if hand == :mouse { tab.click("Label {label}") } else { tab.tap("Label {label}") }
+        if gesture == :label_first { press_at(tab, hand, spot) }
+      }
+
+      expect labels_on(tab, id + 1).has(label)
+    }
+  }
 }
