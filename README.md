@@ -19,7 +19,8 @@ It's written in Stet, whose pages are experimental, and has only been tried in C
    still possible. While the DEAD tag is in the tray, a test that would fit with the tag beside one of
    its letters says so, as in "fits if 8 is dead". Ground control will explain a reading if you ask.
 3. **Label the nozzles,** by dragging, by pressing a label and then a nozzle, or with the keys that
-   "How to play" lists. The dead nozzle gets the DEAD tag as well as its letter.
+   "How to play" lists. A nozzle's box, its circled number and its bell all take a label. The dead
+   nozzle gets the DEAD tag as well as its letter.
 4. **Dock.** After a miss, you can go back to the diagram with the fuel that's left, or give up and
    see the wiring.
 
@@ -159,6 +160,7 @@ These are only tested:
   milliseconds of each other might both be answered.
 - That each box's line on the diagram reaches its own nozzle's number, and keeps clear of the other
   numbers, boxes and lines. That's tried on all 495 ways to lay out each side of a hull.
+- That a press or a drop on a drawn nozzle, by mouse or finger, counts as one on its box.
 - That the price which is paid is the one that was shown, even if another tab has changed capsule,
   and that the cheapest survey stays hidden until the mission is over.
 - The count of possible wirings, and that a diagram with wrong labels predicts the right sum, which
@@ -172,6 +174,8 @@ These are only tested:
 
 - The diagram shows where the nozzles are and how they point, so a label on a nozzle gives its
   switch both a position and a direction.
+- In the drawing, a press or a drop goes to the nearest circled number within 1.1 squares, which takes
+  in the whole bell. A drop that's farther from every number, and on no box, peels the label off.
 - Flights are free, since the autopilot has its own fuel. After a miss the player may fly again
   without limit, and see which nozzles really fire, at the price of two stars.
 - The autopilot has no sensors. A wrong diagram may dock, for one star, as when it swaps two nozzles

@@ -2,10 +2,12 @@
 // or drags the one to the other.
 import page
 import extra/sortable/dragging
+import ./art/blueprint
 import ./game
 import ./rules/capsule { Reading }
 import ./rules/diagram { Label }
 import ./rules/hull { NozzleId, nozzle_count }
+import ./rules/motion { Vector }
 import ./rules/shipyard { Serial }
 
 // A label that ground control wouldn't place, and the log that it went by.
@@ -78,7 +80,7 @@ pub live pointer = @drag.pointer
 
 pub fn grab(label: Label, event: PointerEvent) { @drag.begin(label, event.handle, on_handle: true) }
 
-// A label that's let go anywhere but on a callout floats back to the tray.
+// A label that's let go anywhere but on a callout or a drawn nozzle floats back to the tray.
 fn drop() {
   label = @chosen_label else return
   move(label, nozzle_under_pointer())
@@ -92,5 +94,12 @@ fn nozzle_under_pointer() -> NozzleId? {
     }
   }
 
-  none
+  drawn_nozzle_at(@pointer.x, @pointer.y)
+}
+
+// The nozzle whose number or bell is drawn at this point of the window.
+pub fn drawn_nozzle_at(x: F64, y: F64) -> NozzleId? {
+  box = try page.rect("#blueprint")
+  point = Vector { x: x - box.x, y: y - box.y } * (blueprint.width / box.width)
+  blueprint.nozzle_near(game.mission.hull(), point)
 }

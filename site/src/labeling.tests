@@ -177,6 +177,15 @@ test "on a phone, a circled number takes a label where three nozzles share a cor
   expect labels_on(tab, 6) == ["C"]
 }
 
+test "a drawn nozzle that's pressed takes a typed letter, and a press on open paper does nothing" {
+  tab = player.sit_down()
+  press_at(tab, :mouse, Spot { right: -2.0, ahead: 3.0 })
+  press_at(tab, :mouse, Spot { right: 0.0, ahead: 0.0 })
+  expect tab.is_visible("Now choose a label for nozzle 2.")
+  tab.press("h")
+  expect labels_on(tab, 2) == ["H"]
+}
+
 type Gesture = drop | label_first | nozzle_first
 
 test "every drawn nozzle acts as its box does, whichever part, hand and gesture is used" {

@@ -1,7 +1,7 @@
 // The diagram's drawing. Its callouts are buttons, which the page lays over it.
 import browser
 import math { pi }
-import ../rules/hull { Hull, NozzleId, nozzle_count }
+import ../rules/hull { Hull, NozzleId, all_nozzles, nozzle_count }
 import ../rules/motion { Vector }
 import ../rules/nozzle { Nozzle }
 import ./craft
@@ -22,6 +22,9 @@ const callout_spacing = 100.0
 const badge_radius = 11.0
 const clearance = 17.0
 const lane = 4.0
+
+// How far from its number a nozzle takes a press or a drop. That's just past the foot of its bell.
+const nozzle_reach = 1.1 * square
 
 const paper = "#10386b"
 const ink = "#d7e9ff"
@@ -71,6 +74,12 @@ fn badge(nozzle: Nozzle) -> Vector {
   (jet_x, jet_y) = nozzle.jet()
   jet = Vector { x: F64(jet_x), y: F64(-jet_y) }
   center + (Vector { x: F64(x), y: F64(-y) } + jet / jet.length()) * square
+}
+
+// The nozzle whose number is nearest to a point of the drawing, if that's within reach.
+pub fn nozzle_near(hull: Hull, point: Vector) -> NozzleId? {
+  distances = hull.nozzles.map(nozzle => (badge(nozzle) - point).length())
+  all_nozzles.filter(id => distances[id] <= nozzle_reach).min_by(id => distances[id])
 }
 
 // The line from each of one side's callouts to its nozzle's number. It passes below the numbers

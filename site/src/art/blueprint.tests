@@ -56,6 +56,30 @@ test "on every hull, a line joins its own callout and number, and keeps clear of
   }
 }
 
+test "the whole of a nozzle's number and bell counts as that nozzle, and open paper as none" (
+  serial: Serial,
+) {
+  hull = shipyard.build(serial).hull
+  for id, nozzle in hull.nozzles {
+    (x, y) = nozzle.position()
+    foot = center + Vector { x: F64(x), y: F64(-y) } * square
+    jet = badge(nozzle) - foot
+    for turn in 0..12 {
+      rim = Vector { x: badge_radius }.turned_clockwise(F64(turn) * pi / 6.0)
+      expect nozzle_near(hull, badge(nozzle) + rim) == id
+    }
+
+    // These are the bell's foot and the corners of its throat and mouth, in squares.
+    for (out, aside) in [(0.01, 0.0), (0.2, 0.06), (0.2, -0.06), (0.6, 0.22), (0.6, -0.22)] {
+      expect nozzle_near(hull, foot + jet * out + jet.turned_clockwise(pi / 2.0) * aside) == id
+    }
+  }
+
+  for (x, y) in [(260.0, 235.0), (260.0, 170.0), (260.0, 330.0), (20.0, 235.0), (500.0, 460.0)] {
+    expect nozzle_near(hull, Vector { x, y }) is none
+  }
+}
+
 test "a line that has nothing in its way is straight" {
   expect sides(Hull.symmetric()).flat_map(leaders).all(line => line.size == 2)
 }

@@ -3,6 +3,14 @@
   container-type: inline-size;
 }
 
+/* A tap on a drawn nozzle neither zooms nor lights up the whole drawing. */
+.blueprint :global(canvas) {
+  touch-action: manipulation;
+  -webkit-tap-highlight-color: transparent;
+}
+
+.is-over-nozzle { cursor: pointer }
+
 /* A callout is sized by the drawing's width, so that its leader line meets it at any size. */
 .callout {
   position: absolute;

@@ -12,12 +12,10 @@ live drawn = game.mission.diagram
 live has_figures = game.mission.serial.model.has_figures
 
 pub view DiagramPanel() {
-  live drawing = Blueprint { hull: @hull, chosen: labeling.chosen_nozzle, dead: @drawn.dead }
-
   <section class="panel diagram" aria-label="Diagram">
     <h2>"Label the nozzles"</h2>
     <div class="blueprint">
-      <Picture scene={:blueprint(@drawing)} label="The capsule from above, nose up" id="blueprint"/>
+      <Drawing/>
       for id, y in blueprint.callout_heights(@hull) key id { <Callout id={id} y={y}/> }
     </div>
     <Tray/>
@@ -33,6 +31,23 @@ pub view DiagramPanel() {
       </div>
     }
   </section>
+}
+
+// A nozzle in the drawing acts as its callout does. The keyboard has just the callouts.
+view Drawing() {
+  var is_over_nozzle = false
+  live drawing = Blueprint { hull: @hull, chosen: labeling.chosen_nozzle, dead: @drawn.dead }
+
+  <Picture
+    scene={:blueprint(@drawing)}
+    label="The capsule from above, nose up"
+    id="blueprint"
+    class.is-over-nozzle={@is_over_nozzle}
+    on.pointermove={@is_over_nozzle = labeling.drawn_nozzle_at(event.client_x, event.client_y) is not none}
+    on.click={
+      if labeling.drawn_nozzle_at(event.client_x, event.client_y) is some(id) { labeling.press_nozzle(id) }
+    }
+  />
 }
 
 view Callout(id: NozzleId, y: F64) {
