@@ -177,3 +177,22 @@ test "a mission whose readings don't settle its placed label loads as it was" {
   player.dock(tab)
   expect tab.count(css(".stars .earned")) == 2
 }
+
+test "a mission that's cut short or deleted doesn't give a flown capsule's stars back" {
+  set_time_limit(5m)
+  is_cut = each(true, false)
+  tab = player.sit_down()
+  player.label_all(tab, player.answer, 1)
+  player.dock(tab)
+  tab.click("Give up and see the wiring")
+  text = tab.stored(:local, "mission") else panic("nothing was saved")
+  tab.store(:local, "mission", if is_cut { text.first_bytes(200) } else { none }, is_heard: false)
+  tab.reload()
+  expect tab.is_visible("Your saved mission couldn’t be read.") == is_cut
+  expect tab.texts(css(".serial")) == ["Trainer 11 Played before: 1 star at most"]
+  player.label_all(tab, player.answer, 8)
+  player.dock(tab)
+  expect tab.count(css(".stars .earned")) == 1
+  tab.click("Next capsule")
+  expect tab.name_of(css("#model-trainer .best")) == "Best: 1 of 3 stars"
+}
