@@ -4,12 +4,12 @@
 }
 
 /* A tap on a drawn nozzle neither zooms nor lights up the whole drawing. */
-.blueprint :global(canvas) {
+.drawing {
   touch-action: manipulation;
   -webkit-tap-highlight-color: transparent;
-}
 
-.is-over-nozzle { cursor: pointer }
+  &.is-over-nozzle { cursor: pointer }
+}
 
 /* A callout is sized by the drawing's width, so that its leader line meets it at any size. */
 .callout {

@@ -38,16 +38,21 @@ view Drawing() {
   var is_over_nozzle = false
   live drawing = Blueprint { hull: @hull, chosen: labeling.chosen_nozzle, dead: @drawn.dead }
 
-  <Picture
-    scene={:blueprint(@drawing)}
-    label="The capsule from above, nose up"
-    id="blueprint"
+  <div
+    class="drawing"
+    role="presentation"
     class.is-over-nozzle={@is_over_nozzle}
-    on.pointermove={@is_over_nozzle = labeling.drawn_nozzle_at(event.client_x, event.client_y) is not none}
-    on.click={
-      if labeling.drawn_nozzle_at(event.client_x, event.client_y) is some(id) { labeling.press_nozzle(id) }
+    on.pointermove={
+      @is_over_nozzle = labeling.drawn_nozzle_at(event.client_x, event.client_y) is not none
     }
-  />
+    on.click={
+      if labeling.drawn_nozzle_at(event.client_x, event.client_y) is some(id) {
+        labeling.press_nozzle(id)
+      }
+    }
+  >
+    <Picture scene={:blueprint(@drawing)} label="The capsule from above, nose up" id="blueprint"/>
+  </div>
 }
 
 view Callout(id: NozzleId, y: F64) {
