@@ -44,7 +44,7 @@ pub fn freshest(model: Model) -> List<Serial> { @records.value.freshest(model, @
 // This replaces nothing if another tab has saved something other than the mission that's left.
 pub fn start(serial: Serial, left: Mission) {
   @records.change(it => it.note(left))
-  fresh = Mission(serial, star_limit: @records.value.star_limit(serial))
+  fresh = @records.value.begin(serial)
   @saved.change(it => if it == left { it = fresh })
 }
 

@@ -1,4 +1,4 @@
-import test_tabs { BrowserTab, css }
+import test_tabs { BrowserTab, css, open_blank_tab }
 import ./player
 
 with test_tabs
@@ -195,4 +195,30 @@ test "a mission that's cut short or deleted doesn't give a flown capsule's stars
   expect tab.count(css(".stars .earned")) == 1
   tab.click("Next capsule")
   expect tab.name_of(css("#model-trainer .best")) == "Best: 1 of 3 stars"
+}
+
+// When a tab learns what's in the storage.
+type News = on_loading | from_another_tab | slept_through
+
+test "however a mission begins, it has the limit that the saved records give its capsule" {
+  set_time_limit(10m)
+  (news, slug) = each(
+    (News.on_loading, "trainer-11"),
+    (News.on_loading, "trainer-3"),
+    (News.from_another_tab, "trainer-11"),
+    (News.slept_through, "trainer-11"),
+  )
+  (list, limit) = each(("tested", 2), ("flown", 1))
+  lost = each<Text?>(none, "[")
+  played = `[{"model":"trainer","number":11},{"model":"trainer","number":3}]`
+  listed = `{"` + list + `":` + played + "}"
+  tab = open_blank_tab()
+  if news != :on_loading { tab.visit("/") }
+  tab.store(:local, "mission", lost, is_heard: news == :from_another_tab)
+  tab.store(:local, "records", listed, is_heard: news == :from_another_tab)
+  if news == :on_loading { tab.visit("/?capsule={slug}") }
+  player.stick(tab, "A", 1)
+  begun = Mission.from_saved(tab.stored(:local, "mission") else "") else panic("nothing was saved")
+  expect begun.serial.slug() == slug and begun.star_limit == limit
+  expect tab.has_text(css(".serial"), "Played before: {limit} star")
 }

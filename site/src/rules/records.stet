@@ -33,6 +33,13 @@ pub fn Records.star_limit(self, serial: Serial) -> StarLimit {
   if @flown.has(serial) { 1 } else if @tested.has(serial) { 2 } else { 3 }
 }
 
+// Every mission begins here, as package.stet insists.
+pub fn Records.begin(self, serial: Serial) -> Mission {
+  claim result.serial == serial and result.star_limit == @star_limit(serial)
+
+  Mission(serial, star_limit: @star_limit(serial))
+}
+
 // The hangar draws from these: the capsules with the most stars left, but not the current one.
 pub fn Records.freshest(self, model: Model, current: Serial) -> List<Serial> {
   others = List
