@@ -101,6 +101,7 @@ The rules are in site/src/rules. These are proved:
   "docked" only if its diagram docks, and "missed" or "given up" only if that's finished and doesn't.
   Honest play never leads to a mission that fails this check.
 - **A mission's stars are given as "How to play" says above,** up to the limit that it began with.
+  That's the limit which the records give its capsule, and package.stet lets nothing else begin one.
   Recording a mission lowers that capsule's limit as described there, and no other's, and never
   raises a limit. A model's best becomes the higher of its old best and that mission's stars. That a
   new player starts with no stars, and with a limit of three, is only tested.
@@ -121,8 +122,8 @@ Where the proofs stop:
   for a hull going on forever.
 - They don't cover the browser's storage. If it's full, the page says so, and a reload undoes what
   wasn't saved, even ground control's one label. If the saved stars can't be read, the limits on
-  played capsules are lost with them. If the saved mission can't be read, Trainer 11 starts with a
-  limit of three, even if it's been played (a bug, in REVIEWS.md).
+  played capsules are lost with them. A mission is recorded when it's flown or left, so one whose save
+  is lost before that doesn't lower its capsule's limit.
 - A save that's edited into another that's consistent is accepted, as when a reading is erased and
   its fuel put back, ground control's answer is erased, or a best of one star is made three.
 - The proof about clues covers just the questions and steps that are listed at the end of
@@ -165,8 +166,9 @@ These are only tested:
   and that the cheapest survey stays hidden until the mission is over.
 - The count of possible wirings, and that a diagram with wrong labels predicts the right sum, which
   decides whether they clash.
-- That the page records each mission that's flown or left, and starts the next with its capsule's
-  limit, and that the hangar draws a capsule that hasn't been played.
+- That the page records each mission that's flown or left, and begins each mission from the newest
+  saved records, even if the last mission's save is damaged or missing. Also that the hangar draws a
+  capsule that hasn't been played.
 - All that the page shows and does, including sample pixels of each drawing, and that two wirings
   which read alike look alike. The tests run the sounds' code, but nobody has listened to them.
 

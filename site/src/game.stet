@@ -13,8 +13,10 @@ import ./rules/wiring { Pair }
 // In this capsule, the pairs that a newcomer is likely to try first each have just one explanation.
 const first_serial = Serial { model: :trainer, number: 11 }
 
-live saved = storage.slot("mission", Mission(first_serial), from_text: Mission.from_saved)
 live records = storage.slot("records", Records())
+
+live saved =
+  storage.slot("mission", @records.value.begin(first_serial), from_text: Mission.from_saved)
 
 task report_unreadable_mission {
   run while @saved.is_unreadable
@@ -41,38 +43,45 @@ fn both_flights() -> (Flight, Flight)? { (try @mission.flight(), try @mission.re
 pub fn best_stars(model: Model) -> Int { @records.value.best_stars(model) }
 pub fn freshest(model: Model) -> List<Serial> { @records.value.freshest(model, @mission.serial) }
 
+// If no mission is saved, a change begins one. So it needs the newest records, even in a tab that
+// slept through another's saving them.
+fn change_mission<R: Owned>(change: pure fn(edit Mission) -> R) -> R {
+  @records.read_again()
+  @saved.change(change)
+}
+
 // This replaces nothing if another tab has saved something other than the mission that's left.
 pub fn start(serial: Serial, left: Mission) {
   @records.change(it => it.note(left))
   fresh = @records.value.begin(serial)
-  @saved.change(it => if it == left { it = fresh })
+  change_mission(it => if it == left { it = fresh })
 }
 
 // This fires nothing if another tab has saved a mission with prices other than those that are
 // shown.
 pub fn fire(pair: Pair) {
   shown = copy @mission.chart
-  _ = @saved.change(it => it.chart == shown and it.fire(pair))
+  _ = change_mission(it => it.chart == shown and it.fire(pair))
 }
 
 // This places nothing if another tab has boarded a capsule other than the one that's shown. It
 // returns true if ground control declined, which leaves its offer open.
 pub fn ask_to_place(label: Label) -> Bool {
   shown = copy @mission.serial
-  @saved.change(it => {
+  change_mission(it => {
     if it.serial != shown { return false }
     it.ask_to_place(label)
     it.has_offer()
   })
 }
 
-pub fn ask_about(pair: Pair) { @saved.change(it => it.ask_about(pair)) }
-pub fn move_label(label: Label, to: NozzleId?) { @saved.change(it => it.move_label(label, to)) }
-pub fn revise() { @saved.change(it => it.revise()) }
-pub fn give_up() { @saved.change(it => it.give_up()) }
+pub fn ask_about(pair: Pair) { change_mission(it => it.ask_about(pair)) }
+pub fn move_label(label: Label, to: NozzleId?) { change_mission(it => it.move_label(label, to)) }
+pub fn revise() { change_mission(it => it.revise()) }
+pub fn give_up() { change_mission(it => it.give_up()) }
 
 pub fn launch() {
-  @saved.change(it => it.launch())
+  change_mission(it => it.launch())
   flown = copy @mission
   if flown.stage == :working and flown.drawn() is not none {
     panic("the autopilot has a plan for every finished diagram")
