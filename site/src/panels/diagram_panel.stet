@@ -6,6 +6,7 @@ import ../labeling
 import ../rules/diagram { Label }
 import ../rules/hull { NozzleId }
 import ./figures { Figures }
+import ./ground_control { price_of_help }
 
 live hull = game.mission.hull()
 live drawn = game.mission.diagram
@@ -133,7 +134,7 @@ view Foothold() {
         "Ask ground control to place it"
       </button>
       " "
-      <small id="foothold-cost">"It costs the third star."</small>
+      <small id="foothold-cost">{price_of_help("It")}</small>
     } else if labeling.declined_label is some(label) {
       <span class="declined">"The readings don't settle {label.name()} yet."</span>
     }

@@ -17,9 +17,18 @@ pub view GroundControl() {
       <button class="small" on.click={game.ask_about(reading.pair)}>
         "Explain {reading.pair.name()}"
       </button>
-      <small>"Asking costs the third star."</small>
+      <small>{price_of_help("Asking")}</small>
     }
   </div>
+}
+
+// The subject begins the sentence that names the price.
+pub fn price_of_help(subject: Str) -> Text {
+  if game.mission.is_third_star_in_reach() {
+    "{subject} costs the third star."
+  } else {
+    "It costs no star now."
+  }
 }
 
 // The trainer's first test is a worked example, which costs nothing.

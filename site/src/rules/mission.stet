@@ -88,6 +88,9 @@ pub type Mission {
     every pair in old @hints { @hints.has(pair) }
   }
   claim every method { @star_limit == old @star_limit }
+  claim every method {
+    if @is_third_star_in_reach() { old @is_third_star_in_reach() }
+  }
   // Once the player may have seen the wiring, nothing changes at all.
   claim every method {
     if old @answer() is not none { identical(self, old self) }
@@ -385,6 +388,20 @@ pub fn Mission.stars(self) -> Int {
   min(@star_limit, if is_over_par or had_help { 2 } else { 3 })
 }
 
+// Help costs a star just when this is true.
+pub fn Mission.is_third_star_in_reach(self) -> Bool { true }
+
+// The price that the page names is what help would really cost a player who went on to dock by the
+// right diagram, whatever their diagram is now.
+pub proof fn help_costs_what_is_said(now: Mission, unaided: Mission, aided: Mission) {
+  require identical(unaided, Mission { ..now, diagram: unaided.diagram, stage: unaided.stage })
+  require unaided.stage == :docked and unaided.diagram.finished() == now.capsule.wiring
+  require identical(aided, Mission { ..unaided, hints: aided.hints, placement: aided.placement })
+  require not aided.hints.is_empty() or aided.placement is not none
+  claim now.is_third_star_in_reach() == (unaided.stars() == 3)
+  claim unaided.stars() - aided.stars() == if now.is_third_star_in_reach() { 1 } else { 0 }
+}
+
 // Two missions on the workbench that differ only in their numbers and their real wirings, both of
 // which fit the readings. The two lemmas below say that the player can't tell which they have.
 spec fn look_alike(one: Mission, other: Mission) -> Bool {
@@ -405,6 +422,7 @@ pub proof fn no_question_gives_the_wiring_away(one: Mission, other: Mission, pai
   claim one.price_of(pair) == other.price_of(pair) and one.has_test_left() == other.has_test_left()
   claim one.tank() == other.tank() and one.spent() == other.spent()
   claim one.is_under_way() == other.is_under_way() and one.has_offer() == other.has_offer()
+  claim one.is_third_star_in_reach() == other.is_third_star_in_reach()
 }
 
 // Short of a launch, only a test that reads differently can tell the two apart. Even that costs the
