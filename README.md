@@ -45,6 +45,10 @@ A label is settled when every wiring that fits the log has it on the same nozzle
 elimination. Your diagram and earlier flights don't count. Of any other label, ground control says
 "The readings don't settle A yet". That moves nothing, costs nothing, and leaves the offer open.
 
+The offer and "Explain" both name their price. They say "It costs no star now" once the third star is
+out of reach: on a visit that's limited to fewer, after help that cost it, after a miss, or beyond six
+tests or par.
+
 ### The Lifeboat
 
 Its tests have to be planned. These rules take the place of the 2 units and the six tests above.
@@ -105,6 +109,9 @@ The rules are in site/src/rules. These are proved:
   Recording a mission lowers that capsule's limit as described there, and no other's, and never
   raises a limit. A model's best becomes the higher of its old best and that mission's stars. That a
   new player starts with no stars, and with a limit of three, is only tested.
+- **The rule for the price of help is right.** It says that the third star is in reach just when
+  docking by the right diagram would earn three. Help then costs that one star, and otherwise none. A
+  star that's out of reach stays so. That "Explain" and the offer go by this rule is only tested.
 - **The page boards a capsule only after finding no work to lose, or getting a yes from the player.**
   Spent fuel, a label on the diagram and ground control's placed label all count as work, until the
   wiring is shown. That the question is about the very mission that's replaced, and that nothing but

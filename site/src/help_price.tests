@@ -42,6 +42,16 @@ test "help is free after an explanation, on a return visit, or after a miss" {
   expect prices(tab) == free
 }
 
+test "a declined label leaves the price as it was, and a placed one makes explanations free" {
+  set_time_limit(120s)
+  tab = player.sit_down()
+  for letters in ["AB", "AC"] { fire(tab, letters) }
+  player.ask_to_place(tab, "H")
+  expect prices(tab) == third_star
+  player.ask_to_place(tab, "C")
+  expect prices(tab) == ["It costs no star now."]
+}
+
 test "help costs the third star at six tests, and nothing at seven" {
   set_time_limit(120s)
   tab = player.sit_down()

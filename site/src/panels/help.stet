@@ -26,7 +26,7 @@ pub view Help(on.close) {
       "That finds the pair, but not which is which. So keep one switch and change its partner. The dead nozzle adds nothing. Six well-chosen tests are always enough."
     </p>
     <p>
-      "Stuck? Once in each mission, pick up a label and ask ground control to place it. That costs the third star. It will only place a label that your readings settle: one that’s on the same nozzle in every wiring that fits the log, even if only by elimination. If it declines, you lose nothing, and can ask again."
+      "Stuck? Once in each mission, pick up a label and ask ground control to place it. That costs the third star. It will only place a label that your readings settle: one that’s on the same nozzle in every wiring that fits the log, even if only by elimination. If it declines, you lose nothing, and can ask again. All help is free once the third star is out of reach."
     </p>
     // An example with real letters would be some Lifeboat's cheapest survey.
     <p>

@@ -378,6 +378,11 @@ pub fn Mission.stars(self) -> Int {
 
   if @stage != :docked { return 0 }
   if @has_missed or @diagram.finished() != @capsule.wiring { return 1 }
+  if @is_third_star_in_reach() { 3 } else { min(@star_limit, 2) }
+}
+
+// Whether docking by the right diagram would earn three stars. Help is free once it wouldn't.
+pub fn Mission.is_third_star_in_reach(self) -> Bool {
   is_over_par = if @chart is some(chart) {
     @spent() > chart.par()
   } else {
@@ -385,11 +390,8 @@ pub fn Mission.stars(self) -> Int {
   }
 
   had_help = not @hints.is_empty() or @placement is not none
-  min(@star_limit, if is_over_par or had_help { 2 } else { 3 })
+  @star_limit == 3 and not (@has_missed or is_over_par or had_help)
 }
-
-// Help costs a star just when this is true.
-pub fn Mission.is_third_star_in_reach(self) -> Bool { true }
 
 // The price that the page names is what help would really cost a player who went on to dock by the
 // right diagram, whatever their diagram is now.
