@@ -92,7 +92,7 @@ The rules are in site/src/rules. These are proved:
   that was right is disturbed, and neither the fuel nor the log changes. Asking about a label that
   isn't settled changes nothing at all.
 - **Ground control places one label at most in a mission, and that mission never earns three stars.**
-  Asking again changes nothing, and the first two stars don't depend on having asked.
+  Once it has, asking changes nothing, and the first two stars don't depend on having asked.
 - **Nothing in a mission changes its wiring or its chart, and only a test touches the fuel or the
   log.** A mission never forgets a miss or a hint. Once the player has docked or given up, nothing in
   it changes at all.

@@ -21,11 +21,9 @@ pub live chosen_label: Label? = if @choice is :label(label) { label } else { non
 pub live chosen_nozzle: NozzleId? = if @choice is :nozzle(nozzle) { nozzle } else { none }
 
 // Another reading might settle the label, so the answer lasts only while the log is the same.
-pub live declined_label: Label? = if @choice is :declined(declined)
-    and declined == declined_now(declined.label) {
-  declined.label
-} else {
-  none
+pub fn declined_label() -> Label? {
+  :declined(declined) = @choice else return none
+  if declined == declined_now(declined.label) { declined.label } else { none }
 }
 
 fn declined_now(label: Label) -> Declined {

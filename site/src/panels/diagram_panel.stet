@@ -135,7 +135,7 @@ view Foothold() {
       </button>
       " "
       <small id="foothold-cost">{price_of_help("It")}</small>
-    } else if labeling.declined_label is some(label) {
+    } else if labeling.declined_label() is some(label) {
       <span class="declined">"The readings don't settle {label.name()} yet."</span>
     }
   </p>
