@@ -21,8 +21,8 @@ It's written in Stet, whose pages are experimental, and has only been tried in C
 3. **Label the nozzles,** by dragging, by pressing a label and then a nozzle, or with the keys that
    "How to play" lists. A nozzle's box, its circled number and its bell all take a label. The dead
    nozzle gets the DEAD tag as well as its letter.
-4. **Dock.** After a miss, you can go back to the diagram with the fuel that's left, or give up and
-   see the wiring.
+4. **Dock.** A flight that has neither docked nor crashed after 18 seconds ends as "Adrift". After a
+   miss, you can go back to the diagram with the fuel that's left, or give up and see the wiring.
 
 Docking earns a star. A wholly right diagram on the first flight earns a second, and doing that in
 six tests without asking for help earns a third. A capsule that you've left can be played afresh
