@@ -1,5 +1,5 @@
 import test_tabs { BrowserTab, TestColor, css, open_tab, wait }
-import ./player
+import ./player { ink_at }
 import ./rules/shipyard
 
 with test_tabs
@@ -57,11 +57,6 @@ test "each control comes into view as it's tabbed to, whatever the window's shap
     tab.press("tab")
     expect is_focus_in_view(tab, height)
   }
-}
-
-// The center of mass is at (260, 235) in the drawing, and a square is 42 across.
-fn ink_at(tab: BrowserTab, right: F64, ahead: F64) -> TestColor {
-  player.color_at(tab, "#blueprint", (260.0 + 42.0 * right) / 520.0, (235.0 - 42.0 * ahead) / 470.0)
 }
 
 test "the blueprint draws a nozzle where its description puts it, and in red once it's tagged" {

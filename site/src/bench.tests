@@ -1,16 +1,14 @@
 import test_tabs { BrowserTab, TestColor, css, wait }
-import ./player
+import ./player { fuel, readouts }
 
 with test_tabs
 
-fn readouts(tab: BrowserTab) -> List<Text> { tab.texts(css(".readouts dd")) }
-
 test "a test shows the sum of two nozzles, and costs two units" {
   tab = player.sit_down()
-  expect tab.texts(css(".fuel p")) == ["Fuel: 16 units", "8 tests left"]
+  expect fuel(tab) == ["Fuel: 16 units", "8 tests left"]
   player.fire(tab, "CD")
   expect readouts(tab) == ["−1", "+1", "+4"]
-  expect tab.texts(css(".fuel p")) == ["Fuel: 14 units", "7 tests left"]
+  expect fuel(tab) == ["Fuel: 14 units", "7 tests left"]
   expect tab.count(css(".tank .full")) == 14
 }
 
@@ -23,19 +21,18 @@ test "it takes two switches to fire, and a third knocks down the first" {
   tab.click("Switch A")
   expect tab.is_enabled("Fire A + C (2 units)")
   tab.click("Switch C")
-  expect tab.texts(css(".toggle[aria-pressed=true]")) == ["A"]
+  expect player.switches_up(tab) == "A"
 }
 
 test "an empty tank refuses a new pair, but replays an old one" {
-  tab = player.sit_down()
-  for letters in ["AB", "AC", "AD", "AE", "AF", "AG", "AH", "BC"] { player.fire(tab, letters) }
+  tab = player.trainer_after("AB AC AD AE AF AG AH BC")
   tab.click("Switch D")
   tab.click("Switch F")
   expect tab.is_disabled("Out of fuel")
   tab.click("Switch A")
   tab.click("Replay A + F (free)")
   expect readouts(tab) == ["0", "−1", "+1"]
-  expect tab.texts(css(".fuel p")) == ["Fuel: 0 units", "0 tests left"]
+  expect fuel(tab) == ["Fuel: 0 units", "0 tests left"]
 }
 
 test "each needle comes to rest at its reading" {

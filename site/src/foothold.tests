@@ -1,18 +1,14 @@
 // Asking ground control to place a label.
 import json
-import test_tabs { BrowserTab, css, open_blank_tab, wait }
-import ./player { ask_to_place, dock, fire, labels_on, loose_labels, offer, stick }
+import test_tabs { BrowserTab, css, wait }
+import ./player {
+  ask_to_place, dock, fire, fire_all, labels_on, loose_labels, offer, stars, stick, trainer_after,
+}
 import ./rules/mission { Mission }
 import ./rules/samples
 import ./rules/shipyard { Serial }
 
 with test_tabs
-
-fn trainer_after(tests: Str) -> BrowserTab {
-  tab = player.sit_down()
-  for letters in tests.words() { fire(tab, letters) }
-  tab
-}
 
 // Picks a label up, sees whether the offer is made, and puts the label down again.
 fn is_offered(tab: BrowserTab, label: Str) -> Bool {
@@ -22,8 +18,6 @@ fn is_offered(tab: BrowserTab, label: Str) -> Bool {
   tab.press("escape")
   is_shown
 }
-
-fn stars(tab: BrowserTab) -> Int { tab.count(css(".stars .earned")) }
 
 test "a label from the tray is placed for no fuel, and then the offer is gone for good" {
   set_time_limit(120s)
@@ -56,7 +50,7 @@ test "a letter that's in the way trades places, and no other moves" {
 test "the dead tag is placed beside its letter, and docking earns two stars" {
   set_time_limit(120s)
   tab = trainer_after("AB AC AD EF EG EH")
-  for at, letter in player.answer.bytes { stick(tab, "{Char(letter)}", at + 1) }
+  player.stick_letters(tab, player.answer)
   ask_to_place(tab, "DEAD")
   expect labels_on(tab, 8) == ["F", "DEAD"] and tab.is_visible("DEAD goes on nozzle 8.")
   dock(tab)
@@ -85,11 +79,10 @@ test "the next mission has its own offer, and a Lifeboat pays no fuel for it" {
   tab.visit("/?capsule=lifeboat-1")
   tab.click("Board")
   expect tab.count(css(".placed")) == 0
-  fire(tab, "BC", 4)
-  fire(tab, "CG", 2)
+  fire_all(tab, "BC CG", prices: [4, 2])
   ask_to_place(tab, "G")
   expect labels_on(tab, 4) == ["G"] and tab.texts(css(".placed")) == ["G goes on nozzle 4."]
-  expect tab.texts(css(".fuel p")) == ["Fuel: 13 units", "Spent: 6 · Par: 15"]
+  expect player.fuel(tab) == ["Fuel: 13 units", "Spent: 6 · Par: 15"]
 }
 
 test "a missed flight neither uses the offer up nor gives it back" {
@@ -116,12 +109,12 @@ test "a tab that slept through the asking, or through a change of capsule, place
   set_time_limit(120s)
   number = each(11, 12)
   var elsewhere = Mission(Serial { model: :trainer, number })
-  for fired in samples.pairs_of("AB AC AD") { expect elsewhere.fire(fired) }
+  mission.fire_all(edit elsewhere, samples.pairs_of("AB AC AD"))
   if number == 11 { elsewhere.ask_to_place(:letter(:a)) }
   tab = player.sit_down()
   tab.store(:local, "mission", json.encode(elsewhere), is_heard: false)
   ask_to_place(tab, "C")
-  expect tab.stored(:local, "mission") == json.encode(elsewhere)
+  expect player.saved_text(tab) == json.encode(elsewhere)
   expect tab.texts(css(".foothold")).join("")
     == if number == 11 { "A goes on nozzle 5." } else { "" }
 }
@@ -130,7 +123,7 @@ test "leaving a capsule and coming back doesn't win the third star back" {
   set_time_limit(120s)
   tab = player.sit_down()
   if each("asked", "saved with no test") == "asked" {
-    for letters in ["AB", "AC"] { fire(tab, letters) }
+    fire_all(tab, "AB AC")
     ask_to_place(tab, "A")
   } else {
     tab.store(:local, "mission", player.old_placed)
@@ -158,12 +151,9 @@ test "the offer is taken by keyboard, and the focus stays in the tray" {
 
 test "on a phone, the offer fits and is big enough to tap" {
   set_time_limit(120s)
-  tab = open_blank_tab()
-  tab.add_touch_screen()
-  tab.resize(each(320, 390, 430), 640)
-  tab.visit("/")
+  tab = player.open_on_phone("/", each(320, 390, 430), 640)
   tab.set_frame_rate(4)
-  for letters in ["AB", "AC"] { fire(tab, letters) }
+  fire_all(tab, "AB AC")
 
   // The label is scrolled to where Fire was, and a tap there at once would be a double tap.
   wait(1s)
@@ -216,7 +206,7 @@ test "asking about a label that the readings don't settle moves nothing, and cos
   fire(tab, "AB")
   ask_to_place(tab, "A")
   expect is_declined(tab, "A")
-  for letters in "AC AD EF EG EH".words() { fire(tab, letters) }
+  fire_all(tab, "AC AD EF EG EH")
   player.label_all(tab, player.answer, 8)
   dock(tab)
   expect stars(tab) == 3
@@ -227,7 +217,7 @@ test "a label that was never fired is placed once it's settled by elimination" {
   tab = trainer_after("AB AC AD")
   ask_to_place(tab, "DEAD")
   expect is_declined(tab, "DEAD")
-  for letters in ["EG", "EH"] { fire(tab, letters) }
+  fire_all(tab, "EG EH")
   ask_to_place(tab, "F")
   expect labels_on(tab, 8) == ["F"] and not is_offered(tab, "DEAD")
 }
@@ -236,7 +226,7 @@ test "a right label that the readings don't settle is declined, and stays where 
   set_time_limit(120s)
   tab = player.sit_down()
   tab.visit("/?capsule=derelict-777")
-  for letters in ["AB", "AC", "AD"] { fire(tab, letters) }
+  fire_all(tab, "AB AC AD")
   stick(tab, "B", 4)
   ask_to_place(tab, "B")
   expect is_declined(tab, "B") and labels_on(tab, 4) == ["B"]

@@ -1,5 +1,5 @@
 import test_tabs { BrowserTab, css, open_blank_tab }
-import ./player
+import ./player { reopen }
 
 with test_tabs
 
@@ -8,7 +8,7 @@ test "a reload keeps the log, the fuel and the diagram" {
   player.fire(tab, "CD")
   player.stick(tab, "H", 3)
   tab.reload()
-  expect tab.texts(css(".log tbody tr")) == ["C + D −1 +1 +4 –"]
+  expect player.log_rows(tab) == ["C + D −1 +1 +4 –"]
   expect tab.is_visible("Fuel: 14 units") and player.labels_on(tab, 3) == ["H"]
 }
 
@@ -26,7 +26,7 @@ test "two tabs draw on one tank, and don't both pay for a pair" {
 test "a saved mission that breaks a rule is set aside" {
   tab = player.sit_down()
   player.fire(tab, "CD")
-  text = tab.stored(:local, "mission") else panic("nothing was saved")
+  text = player.saved_text(tab)
   forgeries = [
     (`"fuel":14`, `"fuel":12`),
     ("[4,5,3,", "[4,4,3,"),
@@ -46,13 +46,13 @@ test "a saved mission that breaks a rule is set aside" {
 test "an open tab sets a forged save aside, and plays on with the mission that it had" {
   tab = player.sit_down()
   player.fire(tab, "CD")
-  text = tab.stored(:local, "mission") else panic("nothing was saved")
+  text = player.saved_text(tab)
   (honest, forged) = each(("working", "docked"), (`"number":11`, `"number":12`))
   tab.store(:local, "mission", text.replace(honest, forged))
   player.stick(tab, "H", 3)
   player.fire(tab, "AB")
   expect player.labels_on(tab, 3) == ["H"]
-  expect tab.texts(css(".log tbody tr")) == ["C + D −1 +1 +4 –", "A + B −1 −1 −2 –"]
+  expect player.log_rows(tab) == ["C + D −1 +1 +4 –", "A + B −1 −1 −2 –"]
   expect tab.stored(:local, "mission.unread") == text.replace(honest, forged)
   tab.click("Share")
   expect (tab.copied() else "").ends_with("/?capsule=trainer-11")
@@ -63,20 +63,20 @@ test "a saved best of 99 stars isn't shown" {
   tab.store(:local, "records", `{"stars":{"trainer":99}}`)
   tab.reload()
   tab.click("New capsule")
-  expect tab.name_of(css("#model-trainer .best")) == "Best: 0 of 3 stars"
+  expect player.best_stars(tab, "trainer") == "Best: 0 of 3 stars"
 }
 
 test "a mission and best stars that were saved with no star limits still load" {
   tab = player.sit_down()
   player.fire(tab, "CD")
-  text = tab.stored(:local, "mission") else panic("nothing was saved")
+  text = player.saved_text(tab)
   expect text.contains(`,"star_limit":3`)
   tab.store(:local, "mission", text.replace(`,"star_limit":3`, ""))
   tab.store(:local, "records", `{"stars":{"derelict":2}}`)
   tab.reload()
   expect tab.is_visible("Fuel: 14 units") and tab.texts(css(".serial")) == ["Trainer 11"]
   tab.click("New capsule")
-  expect tab.name_of(css("#model-derelict .best")) == "Best: 2 of 3 stars"
+  expect player.best_stars(tab, "derelict") == "Best: 2 of 3 stars"
 }
 
 test "the player is told when their mission can't be read" {
@@ -95,7 +95,7 @@ test "whichever save is set aside, an open tab and a new one both say so, and no
   player.dock(tab)
   tab.reload()
   expect not tab.is_visible(notice)
-  text = tab.stored(:local, key) else panic("nothing was saved")
+  text = player.saved_text(tab, key: key)
   tab.store(:local, key, text.first_bytes(text.size / 2))
   expect tab.is_visible(notice) and player.sit_down().is_visible(notice)
 }
@@ -121,11 +121,11 @@ test "a mission, best stars and played capsules from before the Lifeboat load wi
   tab.reload()
   expect tab.count(css(".toast")) == 0 and tab.count(css(".chart")) == 0
   expect tab.texts(css(".serial")) == ["Trainer 11"] and tab.is_visible("Fuel: 14 units")
-  expect tab.texts(css(".log tbody tr")) == ["A + B −1 −1 −2 –"]
+  expect player.log_rows(tab) == ["A + B −1 −1 −2 –"]
   expect player.labels_on(tab, 2) == ["A", "DEAD"]
   tab.click("New capsule")
-  expect tab.name_of(css("#model-freighter .best")) == "Best: 2 of 3 stars"
-  expect tab.name_of(css("#model-lifeboat .best")) == "Best: 0 of 3 stars"
+  expect player.best_stars(tab, "freighter") == "Best: 2 of 3 stars"
+  expect player.best_stars(tab, "lifeboat") == "Best: 0 of 3 stars"
   tab.visit("/?capsule=freighter-1")
   tab.click("Board")
   expect tab.texts(css(".serial")) == ["Freighter 1 Played before: 1 star at most"]
@@ -137,17 +137,10 @@ test "a mission, best stars and played capsules from before the Lifeboat load wi
 const old_derelict: Str = embed "old_saves/derelict.json"
 const old_lifeboat: Str = embed "old_saves/lifeboat.json"
 
-fn reopen(saved: Str) -> BrowserTab {
-  tab = player.sit_down()
-  tab.store(:local, "mission", saved)
-  tab.reload()
-  tab
-}
-
 test "a Derelict from before labels could be placed loses nothing, and has its offer" {
   tab = reopen(old_derelict)
   expect tab.count(css(".toast")) == 0 and tab.texts(css(".serial")) == ["Derelict 777"]
-  expect tab.texts(css(".log tbody tr")) == ["A + B +1 0 −1 –", "A + C 0 0 −4 –", "A + D 0 +1 −2 –"]
+  expect player.log_rows(tab) == ["A + B +1 0 −1 –", "A + C 0 0 −4 –", "A + D 0 +1 −2 –"]
   tab.click("Show A + B")
   expect tab.has_text(css(".hint"), "either way round")
   player.ask_to_place(tab, "D")
@@ -158,7 +151,7 @@ test "a Derelict from before labels could be placed loses nothing, and has its o
 test "a Lifeboat from before labels could be placed loses nothing, and has its offer" {
   tab = reopen(old_lifeboat)
   expect tab.count(css(".toast")) == 0 and tab.texts(css(".serial")) == ["Lifeboat 1813"]
-  expect tab.texts(css(".fuel p")) == ["Fuel: 11 units", "Spent: 2 · Par: 9"]
+  expect player.fuel(tab) == ["Fuel: 11 units", "Spent: 2 · Par: 9"]
   expect player.labels_on(tab, 1) == ["A"]
   player.fire(tab, "AC", 1)
   player.ask_to_place(tab, "A")
@@ -175,7 +168,7 @@ test "a mission whose readings don't settle its placed label loads as it was" {
   tab.press("escape")
   player.label_all(tab, player.answer, 8)
   player.dock(tab)
-  expect tab.count(css(".stars .earned")) == 2
+  expect player.stars(tab) == 2
 }
 
 test "a mission that's cut short or deleted doesn't give a flown capsule's stars back" {
@@ -185,16 +178,16 @@ test "a mission that's cut short or deleted doesn't give a flown capsule's stars
   player.label_all(tab, player.answer, 1)
   player.dock(tab)
   tab.click("Give up and see the wiring")
-  text = tab.stored(:local, "mission") else panic("nothing was saved")
+  text = player.saved_text(tab)
   tab.store(:local, "mission", if is_cut { text.first_bytes(200) } else { none }, is_heard: false)
   tab.reload()
   expect tab.is_visible("Your saved mission couldn’t be read.") == is_cut
   expect tab.texts(css(".serial")) == ["Trainer 11 Played before: 1 star at most"]
   player.label_all(tab, player.answer, 8)
   player.dock(tab)
-  expect tab.count(css(".stars .earned")) == 1
+  expect player.stars(tab) == 1
   tab.click("Next capsule")
-  expect tab.name_of(css("#model-trainer .best")) == "Best: 1 of 3 stars"
+  expect player.best_stars(tab, "trainer") == "Best: 1 of 3 stars"
 }
 
 // When a tab learns what's in the storage.
@@ -218,7 +211,7 @@ test "however a mission begins, it has the limit that the saved records give its
   tab.store(:local, "records", listed, is_heard: news == :from_another_tab)
   if news == :on_loading { tab.visit("/?capsule={slug}") }
   player.stick(tab, "A", 1)
-  begun = Mission.from_saved(tab.stored(:local, "mission") else "") else panic("nothing was saved")
+  begun = Mission.from_saved(player.saved_text(tab)) else panic("nothing was saved")
   expect begun.serial.slug() == slug and begun.star_limit == limit
   expect tab.has_text(css(".serial"), "Played before: {limit} star")
 }

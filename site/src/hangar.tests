@@ -27,15 +27,15 @@ test "the hangar remembers the best result for each model" {
   player.label_all(tab, player.answer, 8)
   player.dock(tab)
   tab.click("Next capsule")
-  expect tab.name_of(css("#model-trainer .best")) == "Best: 3 of 3 stars"
-  expect tab.name_of(css("#model-derelict .best")) == "Best: 0 of 3 stars"
+  expect player.best_stars(tab, "trainer") == "Best: 3 of 3 stars"
+  expect player.best_stars(tab, "derelict") == "Best: 0 of 3 stars"
 
   // A worse flight doesn't take the stars away.
   tab.click(css("#model-trainer"))
   tab.click("Or guess the rest")
   player.dock(tab)
   tab.click("New capsule")
-  expect tab.name_of(css("#model-trainer .best")) == "Best: 3 of 3 stars"
+  expect player.best_stars(tab, "trainer") == "Best: 3 of 3 stars"
 }
 
 test "a link gives its capsule, and Share gives the link back" {
@@ -111,9 +111,9 @@ test "a yes to losing one mission doesn't throw away another that was begun mean
 
 // What another tab would save, after a test on this capsule.
 fn work_on(slug: Str) -> Text {
-  var mission = Mission(Serial.from_slug(slug) else panic("that isn't a capsule"))
-  _ = mission.fire(samples.pair(:c, :d))
-  json.encode(mission)
+  var work = Mission(Serial.from_slug(slug) else panic("that isn't a capsule"))
+  mission.fire_all(edit work, samples.pairs_of("CD"))
+  json.encode(work)
 }
 
 test "a yes covers no work that was saved after the question, however the capsule was chosen" {
@@ -130,7 +130,7 @@ test "a yes covers no work that was saved after the question, however the capsul
   work = work_on(each("trainer-11", "derelict-4", "prototype-5"))
   tab.store(:local, "mission", work, is_heard: each(true, false))
   tab.click("Board")
-  expect tab.stored(:local, "mission") == work
+  expect player.saved_text(tab) == work
 }
 
 test "a tab with no work of its own asks about another's, even if it slept through that" {
@@ -165,8 +165,8 @@ test "stars go to the model that earned them" {
   player.label_all(tab, letters, wiring.dead + 1)
   player.dock(tab)
   tab.click("Next capsule")
-  expect tab.name_of(css("#model-derelict .best")) == "Best: 3 of 3 stars"
-  expect tab.name_of(css("#model-trainer .best")) == "Best: 0 of 3 stars"
+  expect player.best_stars(tab, "derelict") == "Best: 3 of 3 stars"
+  expect player.best_stars(tab, "trainer") == "Best: 0 of 3 stars"
 }
 
 test "copying out a wiring that was shown doesn't count as a right first flight" {
@@ -179,9 +179,9 @@ test "copying out a wiring that was shown doesn't count as a right first flight"
   expect tab.texts(css(".serial")) == ["Trainer 11 Played before: 1 star at most"]
   player.label_all(tab, player.answer, 8)
   player.dock(tab)
-  expect tab.texts(css(".stars .earned")) == ["Docked"]
+  expect player.goals_met(tab) == ["Docked"]
   tab.click("Next capsule")
-  expect tab.name_of(css("#model-trainer .best")) == "Best: 1 of 3 stars"
+  expect player.best_stars(tab, "trainer") == "Best: 1 of 3 stars"
 }
 
 test "whatever cost a star, leaving the capsule and coming back doesn't win it again" {
@@ -191,10 +191,10 @@ test "whatever cost a star, leaving the capsule and coming back doesn't win it a
   match play {
     "label" => player.stick(tab, "A", 1)
     "hint" => {
-      for letters in ["AB", "AC"] { player.fire(tab, letters) }
+      player.fire_all(tab, "AB AC")
       tab.click("Explain A + C")
     }
-    "seven tests" => for partner in "BCDEFGH".chars { player.fire(tab, "A{partner}") }
+    "seven tests" => player.fire_all(tab, "AB AC AD AE AF AG AH")
     "miss" => {
       player.label_all(tab, player.answer, 1)
       player.dock(tab)
@@ -214,7 +214,7 @@ test "whatever cost a star, leaving the capsule and coming back doesn't win it a
 
   player.label_all(tab, player.answer, 8)
   player.dock(tab)
-  expect tab.count(css(".stars .earned")) == stars
+  expect player.stars(tab) == stars
 }
 
 test "the hangar gives a capsule that hasn't been played, while there is one" {
@@ -240,6 +240,6 @@ test "the page builds the same capsules as the shipyard's tests do" {
   for model in Model.all {
     serial = Serial { model, number: highest_number }
     tab.visit("/?capsule={serial.slug()}")
-    expect tab.stored(:local, "mission") == json.encode(Mission(serial))
+    expect player.saved_text(tab) == json.encode(Mission(serial))
   }
 }

@@ -1,6 +1,6 @@
 // What the page says that help will cost.
 import test_tabs { BrowserTab, css }
-import ./player { fire }
+import ./player { fire, fire_all }
 
 with test_tabs
 
@@ -17,8 +17,7 @@ fn prices(tab: BrowserTab) -> List<Text> {
 
 test "help is free after an explanation, on a return visit, or after a miss" {
   set_time_limit(5m)
-  tab = player.sit_down()
-  for letters in ["AB", "AC"] { fire(tab, letters) }
+  tab = player.trainer_after("AB AC")
   expect prices(tab) == third_star
   match each("explanation", "return visit", "miss") {
     "explanation" => {
@@ -29,7 +28,7 @@ test "help is free after an explanation, on a return visit, or after a miss" {
       tab.visit("/?capsule=trainer-3")
       tab.click("Board")
       tab.visit("/?capsule=trainer-11")
-      for letters in ["AB", "AC"] { fire(tab, letters) }
+      fire_all(tab, "AB AC")
     }
     else => {
       player.label_all(tab, player.answer, 1)
@@ -44,8 +43,7 @@ test "help is free after an explanation, on a return visit, or after a miss" {
 
 test "a declined label leaves the price as it was, and a placed one makes explanations free" {
   set_time_limit(120s)
-  tab = player.sit_down()
-  for letters in ["AB", "AC"] { fire(tab, letters) }
+  tab = player.trainer_after("AB AC")
   player.ask_to_place(tab, "H")
   expect prices(tab) == third_star
   player.ask_to_place(tab, "C")
@@ -54,8 +52,7 @@ test "a declined label leaves the price as it was, and a placed one makes explan
 
 test "help costs the third star at six tests, and nothing at seven" {
   set_time_limit(120s)
-  tab = player.sit_down()
-  for letters in "AB AC AD EF EG EH".words() { fire(tab, letters) }
+  tab = player.trainer_after("AB AC AD EF EG EH")
   expect prices(tab) == third_star
   fire(tab, "BC")
   expect prices(tab) == free

@@ -6,9 +6,9 @@ with test_tabs
 test "letters flip switches, unless a nozzle is waiting for its label" {
   tab = player.sit_down()
   for key in ["c", "t", "d", "t", "t", "3", "e", "8", "x", "1", "escape", "g"] { tab.press(key) }
-  expect tab.texts(css(".log tbody tr")) == ["C + D −1 +1 +4 –"]
+  expect player.log_rows(tab) == ["C + D −1 +1 +4 –"]
   expect player.labels_on(tab, 3) == ["E"] and player.labels_on(tab, 8) == ["DEAD"]
-  expect tab.texts(css("main .toggle[aria-pressed=true]")) == ["G"]
+  expect player.switches_up(tab) == "G"
 }
 
 test "the help adds up its example, and keys spend no fuel behind it" {

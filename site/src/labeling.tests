@@ -1,5 +1,5 @@
-import test_tabs { BrowserTab, css, open_blank_tab, open_tab }
-import ./player { labels_on, loose_labels, stick }
+import test_tabs { BrowserTab, css, open_tab }
+import ./player { Spot, labels_on, loose_labels, stick }
 import ./rules/shipyard { Serial }
 
 with test_tabs
@@ -110,15 +110,6 @@ test "the dead tag covers neither its nozzle's figures nor its letter" {
 
 type Hand = mouse | finger
 
-// A point of the drawing, in squares from the capsule's center. That's at (260, 235) in a drawing
-// that's 520 wide, where a square is 42.
-data Spot { right: F64, ahead: F64 }
-
-fn Spot.in_pixels(self, tab: BrowserTab) -> (F64, F64) {
-  scale = tab.bounding_box(css("#blueprint")).width / 520.0
-  ((260.0 + 42.0 * @right) * scale, (235.0 - 42.0 * @ahead) * scale)
-}
-
 fn press_at(tab: BrowserTab, hand: Hand, spot: Spot) {
   (x, y) = spot.in_pixels(tab)
   if hand == :mouse {
@@ -145,14 +136,8 @@ fn drag_to(tab: BrowserTab, hand: Hand, label: Str, spot: Spot) {
   }
 }
 
-// The phone is tall, so that nothing has to be scrolled to.
-fn open_on_phone(slug: Str) -> BrowserTab {
-  tab = open_blank_tab()
-  tab.add_touch_screen()
-  tab.resize(320, 2200)
-  tab.visit("/?capsule={slug}")
-  tab
-}
+// Nothing has to be scrolled to on this phone.
+fn on_tall_phone(slug: Str) -> BrowserTab { player.open_on_phone("/?capsule={slug}", 320, 2200) }
 
 test "a nozzle's circled number and its bell take a label, and the capsule's center doesn't" {
   set_time_limit(120s)
@@ -171,7 +156,7 @@ test "a nozzle's circled number and its bell take a label, and the capsule's cen
 }
 
 test "on a phone, a circled number takes a label where three nozzles share a corner" {
-  tab = open_on_phone("derelict-777")
+  tab = on_tall_phone("derelict-777")
   tab.tap("Label C")
   press_at(tab, :finger, Spot { right: 1.7, ahead: 3.7 })
   expect labels_on(tab, 6) == ["C"]
@@ -196,7 +181,7 @@ test "every drawn nozzle acts as its box does, whichever part, hand and gesture 
     (Gesture.label_first, "derelict-777"),
     (Gesture.nozzle_first, "prototype-333"),
   )
-  tab = if hand == :finger { open_on_phone(slug) } else { open_tab("/?capsule={slug}") }
+  tab = if hand == :finger { on_tall_phone(slug) } else { open_tab("/?capsule={slug}") }
   serial = Serial.from_slug(slug) else panic("that isn't a capsule")
   for id, nozzle in shipyard.build(serial).hull.nozzles {
     ((x, y), (jet_x, jet_y)) = (nozzle.position(), nozzle.jet())

@@ -1,15 +1,13 @@
 // Playing a Lifeboat on the page.
 import json
 import test_tabs { BrowserTab, css }
-import ./player { board_lifeboat, fire, fire_survey, flip }
+import ./player { board_lifeboat, fire, fire_all, fire_survey, flip, fuel }
 import ./rules/mission { Mission }
 import ./rules/samples
 import ./rules/shipyard { Serial }
 import ./rules/wiring { Switch }
 
 with test_tabs
-
-fn fuel(tab: BrowserTab) -> List<Text> { tab.texts(css(".fuel p")) }
 
 test "the Lifeboat comes last in the hangar, and shows its figures" {
   tab = player.sit_down()
@@ -50,7 +48,7 @@ test "a dear pair is refused, and no test is left only when none can be paid for
 test "ground control doesn't give up while the last unit can buy a test" {
   set_time_limit(120s)
   tab = board_lifeboat()
-  for (letters, price) in [("AB", 5), ("AC", 5), ("BF", 5), ("AF", 3)] { fire(tab, letters, price) }
+  fire_all(tab, "AB AC BF AF", prices: [5, 5, 5, 3])
   expect tab.is_visible("Fuel: 1 unit") and not tab.has_text(css("main"), "No test is left")
   fire(tab, "AH", 1)
   expect tab.has_text(css(".advice"), "No test is left")
@@ -72,7 +70,7 @@ test "a tab that slept through a change of capsule isn't charged a price that it
   saved = json.encode(Mission(Serial { model: :lifeboat, number: 9999 }))
   tab.store(:local, "mission", saved, is_heard: false)
   fire(tab, "DH", price)
-  expect tab.stored(:local, "mission") == saved
+  expect player.saved_text(tab) == saved
   expect tab.is_visible("Lifeboat 9999") and tab.is_enabled("Fire D + H (5 units)")
 }
 
@@ -90,7 +88,7 @@ test "a saved Lifeboat is set aside if its chart, its log or its fuel is false" 
   set_time_limit(120s)
   tab = board_lifeboat()
   fire(tab, "AH", 1)
-  text = tab.stored(:local, "mission") else panic("nothing was saved")
+  text = player.saved_text(tab)
   (open, locked) = (saved_reading(:h), saved_reading(:d))
   forgeries = [
     // A + B is in no cheap survey, so this leaves par as it was.
@@ -138,7 +136,7 @@ test "a Lifeboat that's been left has the same chart and a full tank, for two st
   expect tab.texts(css(".serial")) == ["Lifeboat 1 Played before: 2 stars at most"]
   player.label_all(tab, player.lifeboat_answer, 1)
   player.dock(tab)
-  expect tab.count(css(".stars .earned")) == 2
+  expect player.stars(tab) == 2
 }
 
 test "random play in a Lifeboat never panics" {

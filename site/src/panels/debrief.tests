@@ -10,7 +10,7 @@ test "the verdict waits for the end of the flight" {
   tab.click("Dock by this diagram")
   expect not tab.is_visible("Hard dock!")
   tab.click("Skip to the end")
-  expect tab.is_visible("Hard dock!") and tab.count(css(".stars .earned")) == 3
+  expect tab.is_visible("Hard dock!") and player.stars(tab) == 3
 }
 
 test "asking ground control costs the third star" {
@@ -21,14 +21,14 @@ test "asking ground control costs the third star" {
   tab.click("Explain A + C")
   label_all(tab, player.answer, 8)
   dock(tab)
-  expect tab.texts(css(".stars .earned")) == ["Docked", "Every label right on the first flight"]
+  expect player.goals_met(tab) == ["Docked", "Every label right on the first flight"]
 }
 
 test "swapping two nozzles that only ever fire together docks by luck" {
   tab = player.sit_down()
   label_all(tab, "AHECGBDF", 8)
   dock(tab)
-  expect tab.is_visible("Docked, by luck") and tab.count(css(".stars .earned")) == 1
+  expect tab.is_visible("Docked, by luck") and player.stars(tab) == 1
   expect tab.texts(css(".answer .wrong")) == ["1 G not A", "5 A not G"]
 }
 
@@ -43,7 +43,7 @@ test "after a miss, the diagram can be fixed, with no fuel given back" {
   expect tab.is_visible("Fuel: 14 units")
   stick(tab, "DEAD", 8)
   dock(tab)
-  expect tab.is_visible("Hard dock!") and tab.count(css(".stars .earned")) == 1
+  expect tab.is_visible("Hard dock!") and player.stars(tab) == 1
 }
 
 test "giving up shows the real wiring beside each mistake" {
@@ -72,12 +72,12 @@ test "a Lifeboat's third star needs par, and a cheapest survey is shown beside w
   if extra != "" { fire(tab, "GH") }
   label_all(tab, player.lifeboat_answer, 1)
   dock(tab)
-  expect tab.count(css(".stars .earned")) == stars
+  expect player.stars(tab) == stars
   expect tab.is_visible("…at par or under, with no hints")
   expect tab.texts(css(".reckoning dt")) == ["You spent {spent} units", "A cheapest survey: 15"]
   expect tab.texts(css(".reckoning dd")) == ["BC CG DG EF AH EH{extra}", "BC CG DG", "EF AH EH"]
   tab.click("Next capsule")
-  expect tab.name_of(css("#model-lifeboat .best")) == "Best: {stars} of 3 stars"
+  expect player.best_stars(tab, "lifeboat") == "Best: {stars} of 3 stars"
 }
 
 test "after a miss, the cheapest survey stays hidden until the player gives up" {

@@ -6,7 +6,7 @@ with test_tabs
 test "the autopilot waits for the last label" {
   tab = player.sit_down()
   expect tab.is_disabled("9 labels to go")
-  for at, letter in player.answer.bytes { stick(tab, "{Char(letter)}", at + 1) }
+  player.stick_letters(tab, player.answer)
   expect tab.is_disabled("1 label to go")
   stick(tab, "DEAD", 1)
   expect tab.is_enabled("Dock by this diagram")

@@ -8,9 +8,9 @@ test "the log lists the tests in order, and puts an earlier one back on the dial
   expect tab.is_visible("No tests yet.")
   fire(tab, "CD")
   fire(tab, "AB")
-  expect tab.texts(css(".log tbody tr")) == ["C + D −1 +1 +4 –", "A + B −1 −1 −2 –"]
+  expect player.log_rows(tab) == ["C + D −1 +1 +4 –", "A + B −1 −1 −2 –"]
   tab.click("Show C + D")
-  expect tab.texts(css(".readouts dd")) == ["−1", "+1", "+4"]
+  expect player.readouts(tab) == ["−1", "+1", "+4"]
   expect tab.is_visible("Fuel: 12 units")
 }
 
@@ -46,8 +46,7 @@ test "while the dead tag is in the tray, the log says which nozzle would have to
 
 test "a test that fits if a nozzle is dead neither overflows the log nor makes it taller" {
   set_time_limit(5m)
-  tab = player.sit_down()
-  for letters in ["AC", "AB", "EF"] { fire(tab, letters) }
+  tab = player.trainer_after("AC AB EF")
   stick(tab, "E", 3)
   for width in [320, 390, 740, 1080] {
     tab.resize(width, 900)

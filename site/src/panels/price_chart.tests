@@ -1,11 +1,9 @@
-import test_tabs { BrowserTab, css, open_blank_tab, open_tab }
-import ../player { board_lifeboat }
+import test_tabs { BrowserTab, css, open_tab }
+import ../player { board_lifeboat, switches_up }
 
 with test_tabs
 
 fn prices(tab: BrowserTab) -> Text { tab.texts(css(".pairs button")).join(" ") }
-
-fn switches_up(tab: BrowserTab) -> Text { tab.texts(css(".toggle[aria-pressed=true]")).join("") }
 
 test "the chart shows every pair's price from the start, and only in a Lifeboat" {
   set_time_limit(120s)
@@ -70,10 +68,7 @@ test "the chart is one stop for Tab, and the arrow keys stay inside its triangle
 }
 
 test "on a phone, each pair is big enough to tap, and none is under the camera" {
-  tab = open_blank_tab()
-  tab.add_touch_screen()
-  tab.resize(320, 560)
-  tab.visit("/?capsule=lifeboat-1")
+  tab = player.open_on_phone("/?capsule=lifeboat-1", 320, 560)
   expect not tab.overflows_horizontally(css("html"))
   camera = tab.bounding_box(css("#camera"))
   for box in tab.bounding_boxes(css(".pairs button")) {
@@ -105,7 +100,7 @@ test "two browsers get the same Lifeboat, and its cheapest survey solves it acro
   expect prices(tab) == prices(friend)
   for fresh in [tab, friend] {
     expect fresh.count(css(".pairs .locked")) == 6
-    expect fresh.texts(css(".fuel p")) == ["Fuel: {par + 4} units", "Spent: 0 · Par: {par}"]
+    expect player.fuel(fresh) == ["Fuel: {par + 4} units", "Spent: 0 · Par: {par}"]
   }
 
   for at, name in survey.words().list() {
@@ -115,5 +110,5 @@ test "two browsers get the same Lifeboat, and its cheapest survey solves it acro
   }
 
   expect tab.texts(css(".suspects")) == ["1 wiring fits the readings"]
-  expect tab.texts(css(".fuel p")) == ["Fuel: 4 units", "Spent: {par} · Par: {par}"]
+  expect player.fuel(tab) == ["Fuel: 4 units", "Spent: {par} · Par: {par}"]
 }

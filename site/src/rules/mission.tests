@@ -17,10 +17,14 @@ fn label(edit mission: Mission, shift: Int) {
   mission.move_label(:dead, wiring.dead)
 }
 
+pub fn fire_all(edit mission: Mission, tests: [Pair]) {
+  for fired in tests { expect mission.fire(fired) }
+}
+
 // Fires six tests that leave one wiring, and that the third star allows.
 fn survey(edit mission: Mission) {
   plan = mission.chart?.cheapest_survey().pairs()
-  for fired in plan else pairs[..6] { expect mission.fire(fired) }
+  fire_all(edit mission, plan else pairs[..6])
 }
 
 test "each model without a chart has fuel for as many tests as its summary says" {
@@ -43,7 +47,7 @@ test "the autopilot won't fly with a label missing" {
 test "a right diagram earns three stars within par, and two beyond it" {
   (tests, stars) = each((0, 3), (6, 3), (7, 2))
   var mission = trainer()
-  for fired in pairs[..tests] { expect mission.fire(fired) }
+  fire_all(edit mission, pairs[..tests])
   label(edit mission, 0)
   mission.launch()
   expect mission.stars() == stars and mission.answer() == mission.capsule.wiring
@@ -148,7 +152,7 @@ fn lifeboat_after(names: Str) -> Mission {
   serial = Serial { model: :lifeboat, number: 1 }
   chart = sample_chart()
   var mission = Mission { ..Mission(serial), chart, fuel: full_tank(:lifeboat, chart) }
-  for fired in pairs_of(names) { expect mission.fire(fired) }
+  fire_all(edit mission, pairs_of(names))
   mission
 }
 
