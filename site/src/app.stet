@@ -8,7 +8,7 @@ import ./keys
 import ./panels/diagram_panel { DiagramPanel }
 import ./panels/flight_screen { FlightScreen }
 import ./panels/hangar_dialog { HangarDialog }
-import ./panels/help { Help }
+import ./panels/how_to_play { HowToPlay }
 import ./panels/log_panel { LogPanel }
 import ./panels/test_panel { TestPanel }
 import ./rules/mission { Mission }
@@ -19,7 +19,7 @@ claim before game.start {
   Mission.is_under_way returned false or dialog.confirm returned true
 }
 
-var shows_help = false
+var shows_how_to_play = false
 
 view Page() {
   <div class="cockpit dark" on.keydown={keys.press(event)}>
@@ -34,7 +34,7 @@ view Page() {
       </main>
     }
     if hangar.is_open { <HangarDialog/> }
-    if @shows_help { <Help on.close={@shows_help = false}/> }
+    if @shows_how_to_play { <HowToPlay on.close={@shows_how_to_play = false}/> }
     <dialog.ConfirmDialog/>
     <toasts.ToastList/>
   </div>
@@ -58,7 +58,7 @@ view Masthead() {
     >
       <Icon name={if sound.is_on { icons.volume_2 } else { icons.volume_x }}/>
     </button>
-    <button class="ghost" aria-label="How to play" on.click={@shows_help = true}>
+    <button class="ghost" aria-label="How to play" on.click={@shows_how_to_play = true}>
       <Icon name={icons.book_open}/><span class="wide-only">"How to play"</span>
     </button>
     <button class="ghost" aria-label="Share" on.click={hangar.share()}>

@@ -1,22 +1,8 @@
+// The page as a whole. Each feature's tests are beside its code.
 import test_tabs { BrowserTab, TestColor, css, open_tab, wait }
 import ./player { ink_at }
-import ./rules/shipyard
 
 with test_tabs
-
-test "the diagram gives each nozzle's push and spin" {
-  tab = open_tab("/")
-  expect tab.texts(css(".callout.left .figures")) == ["0 −1 −1", "+1 0 +3", "+1 0 −3", "0 +1 +1"]
-  expect tab.texts(css(".callout.right .figures")) == ["0 −1 +1", "−1 0 −3", "−1 0 +3", "0 +1 −1"]
-}
-
-test "the page stays muted after a reload" {
-  tab = open_tab("/")
-  tab.click("Mute")
-  tab.reload()
-  tab.click("Unmute")
-  expect tab.is_visible("Mute")
-}
 
 test "both screens fit a phone, and the flight begins in view" {
   tab = player.sit_down()
@@ -59,34 +45,10 @@ test "each control comes into view as it's tabbed to, whatever the window's shap
   }
 }
 
-test "the blueprint draws a nozzle where its description puts it, and in red once it's tagged" {
-  tab = open_tab("/?capsule=derelict-42")
-  second = shipyard.build(shipyard.Serial { model: :derelict, number: 42 }).hull.nozzles[1]
-  expect second.in_words()
-    == "On the shoulder, 2 left and 1 ahead of center, pointing left and ahead"
-  expect ink_at(tab, -2.35, 1.35) == TestColor { r: 215, g: 233, b: 255, a: 255 }
-  expect ink_at(tab, 2.35, 1.35).r < 60 and ink_at(tab, -2.35, 0.65).r < 60
-  player.stick(tab, "DEAD", 2)
-  expect ink_at(tab, -2.35, 1.35) == TestColor { r: 255, g: 107, b: 94, a: 255 }
-}
-
 test "random play never panics" {
   set_time_limit(120s)
   tab = player.sit_down()
   tab.run_random_steps(80)
-}
-
-test "each arrow points the way that its number says" {
-  tab = open_tab("/")
-
-  // A straight arrow's shaft is drawn toward its head, and a round one's head is in a top corner.
-  strokes = [
-    ("2 .sideways", "M5 12h14"), ("6 .sideways", "M19 12H5"), ("4 .forward", "M12 19V5"),
-    ("1 .forward", "M12 5v14"), ("2 .spin", "M21 3"), ("1 .spin", "M3 3"),
-  ]
-  for (figure, stroke) in strokes {
-    expect (tab.attribute(css("#callout-{figure} path"), "d") else "").contains(stroke)
-  }
 }
 
 // Plays the same moves on any trainer, and notes what the page shows along the way.

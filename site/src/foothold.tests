@@ -1,6 +1,7 @@
 // Asking ground control to place a label.
 import json
 import test_tabs { BrowserTab, css, wait }
+import ./old_saves
 import ./player {
   ask_to_place, dock, fire, fire_all, labels_on, loose_labels, offer, stars, stick, trainer_after,
 }
@@ -126,7 +127,7 @@ test "leaving a capsule and coming back doesn't win the third star back" {
     fire_all(tab, "AB AC")
     ask_to_place(tab, "A")
   } else {
-    tab.store(:local, "mission", player.old_placed)
+    tab.store(:local, "mission", old_saves.placement_with_no_reading)
   }
 
   tab.click("Label A")
@@ -179,13 +180,6 @@ test "in a narrow tray, pressing the offer twice doesn't also guess the rest" {
   }
 
   expect loose_labels(tab) == loose
-}
-
-test "the help mentions the offer, its price, and which labels it will place" {
-  tab = player.sit_down()
-  tab.click("How to play")
-  expect tab.has_text(css("dialog"), "ask ground control to place it. That costs the third star.")
-  expect tab.has_text(css("dialog"), "It will only place a label that your readings settle")
 }
 
 fn is_declined(tab: BrowserTab, label: Str) -> Bool {

@@ -1,5 +1,5 @@
-import test_tabs { BrowserTab, css, open_blank_tab }
-import ./player { reopen }
+import test_tabs { css, open_blank_tab }
+import ./player
 
 with test_tabs
 
@@ -66,19 +66,6 @@ test "a saved best of 99 stars isn't shown" {
   expect player.best_stars(tab, "trainer") == "Best: 0 of 3 stars"
 }
 
-test "a mission and best stars that were saved with no star limits still load" {
-  tab = player.sit_down()
-  player.fire(tab, "CD")
-  text = player.saved_text(tab)
-  expect text.contains(`,"star_limit":3`)
-  tab.store(:local, "mission", text.replace(`,"star_limit":3`, ""))
-  tab.store(:local, "records", `{"stars":{"derelict":2}}`)
-  tab.reload()
-  expect tab.is_visible("Fuel: 14 units") and tab.texts(css(".serial")) == ["Trainer 11"]
-  tab.click("New capsule")
-  expect player.best_stars(tab, "derelict") == "Best: 2 of 3 stars"
-}
-
 test "the player is told when their mission can't be read" {
   tab = player.sit_down()
   player.fire(tab, "CD")
@@ -108,67 +95,6 @@ test "a reload keeps how the flight ended" {
   tab.reload()
   tab.click("Skip to the end")
   expect tab.is_visible(verdict)
-}
-
-// The page saved these when it had four models.
-const old_mission: Str = embed "old_saves/mission.json"
-const old_records: Str = embed "old_saves/records.json"
-
-test "a mission, best stars and played capsules from before the Lifeboat load with nothing lost" {
-  tab = player.sit_down()
-  tab.store(:local, "mission", old_mission)
-  tab.store(:local, "records", old_records)
-  tab.reload()
-  expect tab.count(css(".toast")) == 0 and tab.count(css(".chart")) == 0
-  expect tab.texts(css(".serial")) == ["Trainer 11"] and tab.is_visible("Fuel: 14 units")
-  expect player.log_rows(tab) == ["A + B −1 −1 −2 –"]
-  expect player.labels_on(tab, 2) == ["A", "DEAD"]
-  tab.click("New capsule")
-  expect player.best_stars(tab, "freighter") == "Best: 2 of 3 stars"
-  expect player.best_stars(tab, "lifeboat") == "Best: 0 of 3 stars"
-  tab.visit("/?capsule=freighter-1")
-  tab.click("Board")
-  expect tab.texts(css(".serial")) == ["Freighter 1 Played before: 1 star at most"]
-  tab.visit("/?capsule=prototype-5")
-  expect tab.texts(css(".serial")) == ["Prototype 5 Played before: 2 stars at most"]
-}
-
-// The page saved these before ground control could place a label.
-const old_derelict: Str = embed "old_saves/derelict.json"
-const old_lifeboat: Str = embed "old_saves/lifeboat.json"
-
-test "a Derelict from before labels could be placed loses nothing, and has its offer" {
-  tab = reopen(old_derelict)
-  expect tab.count(css(".toast")) == 0 and tab.texts(css(".serial")) == ["Derelict 777"]
-  expect player.log_rows(tab) == ["A + B +1 0 −1 –", "A + C 0 0 −4 –", "A + D 0 +1 −2 –"]
-  tab.click("Show A + B")
-  expect tab.has_text(css(".hint"), "either way round")
-  player.ask_to_place(tab, "D")
-  expect player.labels_on(tab, 8) == ["D"]
-  expect tab.is_visible("Fuel: 6 units") and tab.count(css(".callout .figures")) == 0
-}
-
-test "a Lifeboat from before labels could be placed loses nothing, and has its offer" {
-  tab = reopen(old_lifeboat)
-  expect tab.count(css(".toast")) == 0 and tab.texts(css(".serial")) == ["Lifeboat 1813"]
-  expect player.fuel(tab) == ["Fuel: 11 units", "Spent: 2 · Par: 9"]
-  expect player.labels_on(tab, 1) == ["A"]
-  player.fire(tab, "AC", 1)
-  player.ask_to_place(tab, "A")
-  expect player.labels_on(tab, 2) == ["A"]
-}
-
-test "a mission whose readings don't settle its placed label loads as it was" {
-  set_time_limit(120s)
-  tab = reopen(player.old_placed)
-  expect tab.count(css(".toast")) == 0 and tab.is_visible("No tests yet.")
-  expect player.labels_on(tab, 5) == ["A"] and tab.is_visible("A goes on nozzle 5.")
-  tab.click("Label B")
-  expect tab.has_text(css(".tray"), "Now choose a nozzle") and not tab.is_visible(player.offer)
-  tab.press("escape")
-  player.label_all(tab, player.answer, 8)
-  player.dock(tab)
-  expect player.stars(tab) == 2
 }
 
 test "a mission that's cut short or deleted doesn't give a flown capsule's stars back" {

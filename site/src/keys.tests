@@ -11,15 +11,6 @@ test "letters flip switches, unless a nozzle is waiting for its label" {
   expect player.switches_up(tab) == "G"
 }
 
-test "the help adds up its example, and keys spend no fuel behind it" {
-  tab = player.sit_down()
-  tab.click("How to play")
-  expect tab.texts(css(".sum dd")) == ["+1 0 +3", "0 +1 +1", "+1 +1 +4"]
-  for key in ["a", "b", "t"] { tab.press(key) }
-  tab.click("Roger")
-  expect tab.is_visible("Fuel: 16 units")
-}
-
 test "keys do nothing while a flight is on the screen" {
   tab = player.sit_down()
   player.label_all(tab, player.answer, 1)
@@ -27,11 +18,4 @@ test "keys do nothing while a flight is on the screen" {
   for key in ["a", "b", "t", "3"] { tab.press(key) }
   tab.click("Fix the diagram")
   expect tab.is_visible("Fuel: 16 units") and tab.count(css("main [aria-pressed=true]")) == 0
-}
-
-test "on a phone, the help opens at its top" {
-  tab = player.sit_down()
-  tab.resize(360, 640)
-  tab.click("How to play")
-  expect tab.bounding_box(css("dialog h2")).y >= 0.0
 }

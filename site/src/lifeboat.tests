@@ -112,17 +112,6 @@ test "a saved Lifeboat is set aside if its chart, its log or its fuel is false" 
   expect fuel(tab) == ["Fuel: 18 units", "Spent: 1 · Par: 15"] and tab.count(css(".toast")) == 0
 }
 
-test "the briefing and the help explain surveys, in the same words for every Lifeboat" {
-  set_time_limit(120s)
-  tab = board_lifeboat()
-  tab.click("How to play")
-  words = tab.texts(css(".advice, dialog"))
-  expect words.size == 2 and words.all(text => text.contains("two groups of four"))
-  tab.visit("/?capsule=lifeboat-9999")
-  tab.click("How to play")
-  expect tab.texts(css(".advice, dialog")) == words
-}
-
 test "a Lifeboat that's been left has the same chart and a full tank, for two stars at most" {
   set_time_limit(120s)
   tab = board_lifeboat()

@@ -15,9 +15,6 @@ pub const answer = "GHECABDF"
 // The same for Lifeboat 1, whose first nozzle is dead.
 pub const lifeboat_answer = "ADHGBECF"
 
-// Trainer 11 with A placed and nothing fired, saved when ground control would place any label.
-pub const old_placed: Str = embed "old_saves/placed.json"
-
 // Opening the page
 
 // A low frame rate makes the animations quick to test.

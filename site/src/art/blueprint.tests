@@ -1,5 +1,5 @@
-import test_tabs { BrowserTab, css, open_tab }
-import ../player
+import test_tabs { BrowserTab, TestColor, css, open_tab }
+import ../player { ink_at }
 import ../rules/nozzle { Mount, Side }
 import ../rules/shipyard { Serial }
 
@@ -124,4 +124,15 @@ test "the dead tag doesn't widen its callout over the lines that pass it" with t
 
     expect grown.abs() < 0.1 and not tab.overflows_horizontally(css("html"))
   }
+}
+
+test "a nozzle is drawn where its description puts it, and in red once it's tagged" with test_tabs {
+  tab = open_tab("/?capsule=derelict-42")
+  second = shipyard.build(Serial { model: :derelict, number: 42 }).hull.nozzles[1]
+  expect second.in_words()
+    == "On the shoulder, 2 left and 1 ahead of center, pointing left and ahead"
+  expect ink_at(tab, -2.35, 1.35) == TestColor { r: 215, g: 233, b: 255, a: 255 }
+  expect ink_at(tab, 2.35, 1.35).r < 60 and ink_at(tab, -2.35, 0.65).r < 60
+  player.stick(tab, "DEAD", 2)
+  expect ink_at(tab, -2.35, 1.35) == TestColor { r: 255, g: 107, b: 94, a: 255 }
 }

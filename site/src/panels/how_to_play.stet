@@ -8,7 +8,7 @@ import ./figures { Figures }
 const one = Hull.symmetric().nozzles[1].effect()
 const other = Hull.symmetric().nozzles[3].effect()
 
-pub view Help(on.close) {
+pub view HowToPlay(on.close) {
   <dialog.Dialog aria-label="How to play" on.close={on.close()}>
     <h2 tabindex="-1" autofocus>"How to play"</h2>
     <p>
