@@ -237,3 +237,38 @@ test "ground control's no is gone once there's another reading, or another tab's
   if tests == "AB" { fire(tab, "AC") } else { player.sit_down().visit("/?capsule=trainer-3") }
   expect tab.texts(css(".foothold")).join("") == "" and is_offered(tab, "A")
 }
+
+test "ground control's no outlasts a replay, but not a choice, Escape or a reload" {
+  set_time_limit(120s)
+  tab = trainer_after("AB CD")
+  ask_to_place(tab, "A")
+  tab.click("Show A + B")
+  expect is_declined(tab, "A")
+  player.flip(tab, "AB")
+  tab.click("Replay A + B (free)")
+  expect is_declined(tab, "A")
+  for _ in 0..2 {
+    tab.click("Nozzle 3")
+    expect not is_declined(tab, "A")
+  }
+
+  for leaving in ["escape", "reload"] {
+    ask_to_place(tab, "A")
+    expect is_declined(tab, "A")
+    if leaving == "escape" { tab.press("escape") } else { tab.reload() }
+    expect not is_declined(tab, "A")
+  }
+
+  tab.click("Label A")
+  expect tab.is_visible(offer) and tab.is_visible("It costs the third star.")
+}
+
+test "a placed label that's moved is still named in the tray, and counts for nothing in the log" {
+  set_time_limit(120s)
+  tab = trainer_after("AB AC")
+  ask_to_place(tab, "A")
+  stick(tab, "A", 1)
+  stick(tab, "B", 6)
+  expect tab.is_visible("A goes on nozzle 5.") and tab.texts(css(".check")) == ["clash", "–"]
+  expect tab.texts(css(".suspects")) == ["600 wirings are still possible"]
+}

@@ -90,3 +90,12 @@ test "after a miss, the cheapest survey stays hidden until the player gives up" 
   expect tab.texts(css(".reckoning dt")) == ["You spent 0 units", "A cheapest survey: 15"]
   expect tab.texts(css(".reckoning dd")) == ["No tests", "BC CG DG", "EF AH EH"]
 }
+
+test "a seventh test costs a Trainer's third star, and there's no reckoning of its fuel" {
+  set_time_limit(120s)
+  tab = player.trainer_after("AB AC AD EF EG EH BC")
+  label_all(tab, player.answer, 8)
+  dock(tab)
+  expect player.stars(tab) == 2 and tab.count(css(".reckoning")) == 0
+  expect tab.texts(css(".stars li:not(.earned)")) == ["…in six tests or fewer, with no hints"]
+}

@@ -86,3 +86,19 @@ test "against the Earth, the outline is fully green, with a dark edge on each si
   for side in [row[..green], row[green..]] { expect side.any(color => color.b < 40) }
   expect row[0].b > 100
 }
+
+// This capsule would have latched about a second later.
+test "a flight that has neither docked nor crashed after 18 seconds ends as Adrift" {
+  set_time_limit(120s)
+  tab = player.sit_down("/?capsule=derelict-183")
+  label_all(tab, "DBGAHCEF", 4)
+  expect tab.is_visible("Every label is on. You can still move them.")
+  tab.click("Dock by this diagram")
+  wait(17500ms)
+  expect not tab.is_visible("Adrift")
+  wait(1s)
+  expect tab.is_visible("Adrift") and player.stars(tab) == 0 and tab.is_visible("Fix the diagram")
+  expect tab.texts(css(".burns li:has(.bad) > :first-child"))
+    == ["Stop turning", "Stop sliding", "Approach"]
+  expect tab.texts(css(".result.good")) == List.filled(3, "as planned")
+}
