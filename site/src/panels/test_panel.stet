@@ -5,7 +5,7 @@ import ../art/tracking { Tracking }
 import ../bench
 import ../game
 import ../rules/effect { Effect, Instrument }
-import ../rules/mission { test_cost }
+import ../rules/budget { test_cost }
 import ../rules/wiring { Switch }
 import ./figures { Figure }
 import ./price_chart { PriceChart }

@@ -1,24 +1,15 @@
 // One game, from a full tank to the docking. Only this file sees the real wiring until it's flown.
 import json { Json }
 import ./autopilot { Burn }
+import ./budget { full_tank, is_within_allowance, price_on }
 import ./capsule { Capsule, Reading }
 import ./chart { Chart }
 import ./deduction { fits }
 import ./diagram { Diagram, Label, keeps_other_labels }
 import ./flight { Flight, Outcome }
 import ./hull { Hull, NozzleId }
-import ./shipyard { Model, Serial }
+import ./shipyard { Serial }
 import ./wiring { Pair, Switch, Wiring, all_pairs }
-
-// With no chart, it's a unit for each switch. The dead nozzle costs the same, or the gauge would
-// give it away.
-pub const test_cost = 2
-
-// This many tests are enough for any capsule.
-const enough_tests = 6
-
-// What a Lifeboat's tank holds beyond its par.
-const spare_fuel = 4
 
 pub type StarLimit = Int where 1 <= it <= 3
 pub type Stage = working | missed | docked | given_up
@@ -44,7 +35,7 @@ pub type Mission {
   pub readonly star_limit: StarLimit = 3,
   pub readonly chart: Chart? = none,
 }
-  claim (@chart is not none) == (@serial.model == :lifeboat)
+  claim (@chart is not none) == @serial.model.has_chart()
   // No locked pair is ever tested.
   claim every reading in @readings { price_on(@chart, reading.pair) is not none }
   // Every test has been paid for at its price, and the tank is never overdrawn.
@@ -102,15 +93,6 @@ pub type Mission {
 
 pub Mission is Json
 
-fn price_on(priced: Chart?, pair: Pair) -> Int? {
-  if priced is some(prices) { prices.price_of(pair) } else { test_cost }
-}
-
-fn full_tank(model: Model, priced: Chart?) -> Int {
-  if priced is some(prices) { return prices.par() + spare_fuel }
-  model.tank else panic("a Lifeboat has a chart")
-}
-
 pub fn Mission.new(serial: Serial, star_limit: StarLimit = 3) -> Mission {
   claim result.serial == serial and result.star_limit == star_limit and result.is_genuine()
   claim result.stage == :working and not result.has_missed and result.diagram == Diagram()
@@ -157,14 +139,18 @@ pub fn Mission.reading_for(self, pair: Pair) -> Reading? {
 
 // This is none if the pair is locked.
 pub fn Mission.price_of(self, pair: Pair) -> Int? {
-  claim if @serial.model != :lifeboat { result == 2 }
-  claim if @chart is some(chart) { result == chart.price_of(pair) }
+  claim if @chart is some(chart) { result == chart.price_of(pair) } else { result == 2 }
 
   price_on(@chart, pair)
 }
 
 pub fn Mission.tank(self) -> Int {
-  claim if @chart is some(chart) { result == chart.par() + 4 } else { @serial.model.tank == result }
+  claim match @serial.model {
+    :trainer => result == 16
+    :freighter => result == 14
+    :prototype | :derelict => result == 12
+    :lifeboat => @chart is some(chart) and result == chart.par() + 4
+  }
 
   full_tank(@serial.model, @chart)
 }
@@ -359,7 +345,7 @@ pub fn Mission.answer(self) -> Wiring? {
 }
 
 // A star for docking, another if the first diagram flown was wholly right, and a third if that was
-// also done within par and without help.
+// also done without help, in six tests or, in a Lifeboat, at par.
 pub fn Mission.stars(self) -> Int {
   spec is_right = @diagram.dead == @capsule.wiring.dead and every switch: Switch {
     @diagram.place_of(:letter(switch)) == @capsule.wiring.nozzle_of(switch)
@@ -383,14 +369,8 @@ pub fn Mission.stars(self) -> Int {
 
 // Whether docking by the right diagram would earn three stars. Help is free once it wouldn't.
 pub fn Mission.is_third_star_in_reach(self) -> Bool {
-  is_over_par = if @chart is some(chart) {
-    @spent() > chart.par()
-  } else {
-    @readings.size > enough_tests
-  }
-
   had_help = not @hints.is_empty() or @placement is not none
-  @star_limit == 3 and not (@has_missed or is_over_par or had_help)
+  @star_limit == 3 and is_within_allowance(@serial.model, @fuel) and not (@has_missed or had_help)
 }
 
 // The price that the page names is what help would really cost a player who went on to dock by the

@@ -1,3 +1,4 @@
+import ./shipyard { Model }
 import ./samples { pair, pairs_of, sample_chart }
 
 const pairs = [
@@ -44,7 +45,7 @@ test "the autopilot won't fly with a label missing" {
   expect mission.stage == :working
 }
 
-test "a right diagram earns three stars within par, and two beyond it" {
+test "a right diagram earns three stars in six tests, and two in seven" {
   (tests, stars) = each((0, 3), (6, 3), (7, 2))
   var mission = trainer()
   fire_all(edit mission, pairs[..tests])

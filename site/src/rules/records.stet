@@ -28,7 +28,8 @@ pub fn Records.best_stars(self, model: Model) -> Int {
 }
 
 // The most stars that a new mission in this capsule can earn. Only one flight is the first, tests
-// that came from another tank can't be counted toward par, and a placed label can be remembered.
+// that came from another tank can't be counted against this one's allowance, and a placed label
+// can be remembered.
 pub fn Records.star_limit(self, serial: Serial) -> StarLimit {
   if @flown.has(serial) { 1 } else if @tested.has(serial) { 2 } else { 3 }
 }

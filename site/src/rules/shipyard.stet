@@ -10,16 +10,17 @@ import ./wiring { Wiring, pair_count }
 
 pub type Layout = symmetric | lopsided | canted
 
-// A model with no tank of its own has a chart, which sets each capsule's.
-pub table Model | title: Str  | layout: Layout | tank: Int? | has_figures: Bool | summary: Str {
-  trainer       | "Trainer"   | :symmetric     | 16         | true              | "A textbook layout, and fuel for eight tests"
-  freighter     | "Freighter" | :lopsided      | 14         | true              | "Lopsided, with fuel for seven tests"
-  prototype     | "Prototype" | :canted        | 12         | true              | "Slanted nozzles, and fuel for six tests"
-  derelict      | "Derelict"  | :canted        | 12         | false             | "Six tests, and the diagram’s figures have faded"
-  lifeboat      | "Lifeboat"  | :canted        | none       | true              | "Priced and locked pairs, so plan your tests"
+// `reserve` is the fuel that the tank holds beyond six tests, or beyond a chart's par.
+pub table Model | title: Str  | layout: Layout | reserve: Int | has_figures: Bool | summary: Str {
+  trainer       | "Trainer"   | :symmetric     | 4            | true              | "A textbook layout, and fuel for eight tests"
+  freighter     | "Freighter" | :lopsided      | 2            | true              | "Lopsided, with fuel for seven tests"
+  prototype     | "Prototype" | :canted        | 0            | true              | "Slanted nozzles, and fuel for six tests"
+  derelict      | "Derelict"  | :canted        | 0            | false             | "Six tests, and the diagram’s figures have faded"
+  lifeboat      | "Lifeboat"  | :canted        | 4            | true              | "Priced and locked pairs, so plan your tests"
 }
 
-pub fn Model.has_chart(self) -> Bool { @tank is none }
+// Such a model is built with a chart, and a hull that suits any survey.
+pub fn Model.has_chart(self) -> Bool { self == :lifeboat }
 
 pub const highest_number = 9999
 pub type Number = Int where 1 <= it <= highest_number
@@ -49,7 +50,7 @@ const chart_stream = -1
 
 // A chart is drawn without a look at the capsule, so it's no clue to the wiring.
 pub fn chart_for(serial: Serial) -> Chart? {
-  claim (result is not none) == (serial.model == :lifeboat)
+  claim (result is not none) == serial.model.has_chart()
 
   if not serial.model.has_chart() { return none }
   var rng = random.stream(serial.number, chart_stream)
