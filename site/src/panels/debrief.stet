@@ -6,9 +6,13 @@ import ../rules/chart { Chart }
 import ../rules/flight { Outcome }
 import ../rules/hull { NozzleId, nozzle_count }
 import ../rules/wiring { Pair, Wiring }
+import ./model_look
 
-live thrift = if game.mission.chart is none { "in six tests or fewer" } else { "at par or under" }
-live star_goals = ["Docked", "Every label right on the first flight", "…{@thrift}, with no hints"]
+live star_goals = [
+  "Docked",
+  "Every label right on the first flight",
+  model_look.current.third_star_goal,
+]
 
 table verdict(outcome: Outcome, is_right: Bool) -> (Str, Str) {
   :docked        | true  => ("Hard dock!", "The latches are closed, and every label was right. Welcome aboard.")
@@ -29,7 +33,7 @@ pub view Debrief(outcome: Outcome) {
       <ol class="answer">
         for nozzle in 0..nozzle_count { <Answer answer={answer} nozzle={nozzle}/> }
       </ol>
-      if game.mission.chart is some(prices) { <Reckoning prices={prices}/> }
+      if model_look.current.reckoning is some(prices) { <Reckoning prices={prices}/> }
       <button class="primary big" on.click={hangar.open()}>"Next capsule"</button>
     } else {
       <button class="primary big" on.click={game.revise()}>"Fix the diagram"</button>

@@ -5,6 +5,7 @@ import ../game
 import ../rules/capsule { Reading }
 import ../rules/deduction { Cause }
 import ../rules/shipyard { Model }
+import ./model_look
 
 pub view GroundControl() {
   <div class="radio">
@@ -57,20 +58,11 @@ fn advice() -> Text {
     return "That’s all the data you need. Place the labels so that every test fits, and you’re go for docking."
   }
 
-  has_chart = game.mission.chart is not none
   if not game.mission.has_test_left() {
-    news = if has_chart { "No test is left that you can pay for." } else { "The test tank is dry." }
-    return "{news} Find a diagram that fits every test, and we’ll cross our fingers down here."
+    return "{model_look.current.no_test_news} Find a diagram that fits every test, and we’ll cross our fingers down here."
   }
 
-  if tests == 1 and has_chart {
-    return "Go on linking the switches into two groups of four, as cheaply as you can. When two tests share a switch, its nozzle turns up in both readings."
-  }
-
-  if tests == 1 {
-    return "Now keep one of those switches and change its partner. The nozzle that turns up in both readings belongs to the switch you kept."
-  }
-
+  if tests == 1 { return model_look.current.advice_after_one_test }
   "Look for two nozzles whose effects add up to each reading. If one nozzle matches all by itself, its partner may be the dead one."
 }
 

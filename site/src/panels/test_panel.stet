@@ -5,9 +5,9 @@ import ../art/tracking { Tracking }
 import ../bench
 import ../game
 import ../rules/effect { Effect, Instrument }
-import ../rules/budget { test_cost }
 import ../rules/wiring { Switch }
 import ./figures { Figure }
+import ./model_look
 import ./price_chart { PriceChart }
 
 live shown = bench.shown?.effect else Effect {}
@@ -15,9 +15,9 @@ live shown = bench.shown?.effect else Effect {}
 pub view TestPanel() {
   <section class="panel" aria-label="Tests">
     <h2>"Fire two switches"</h2>
-    if game.mission.chart is none { <Camera/> }
+    if model_look.current.camera == :above_dials { <Camera/> }
     <Instruments/>
-    if game.mission.chart is not none { <PriceChart><Camera/></PriceChart> }
+    if model_look.current.camera == :in_chart { <PriceChart><Camera/></PriceChart> }
     <Switches/>
     <Fuel/>
     <FireButton/>
@@ -32,10 +32,8 @@ view Camera() {
     <figcaption>
       if bench.shown is some(reading) {
         "Drift after {reading.pair.name()}"
-      } else if game.mission.chart is not none {
-        "No drift yet"
       } else {
-        "The labels have floated off. Which switch fires which nozzle?"
+        {model_look.current.caption_before_tests}
       }
     </figcaption>
   </figure>
@@ -87,25 +85,18 @@ view Fuel() {
 
   <div class="fuel">
     <p>"Fuel: {units(@fuel)}"</p>
-    <div class="tank" class.in-pairs={game.mission.chart is none}>
+    <div class="tank" class.in-pairs={model_look.current.groups_fuel_in_twos}>
       for unit in 0..game.mission.tank() { <span class.full={unit < @fuel}></span> }
     </div>
-    if game.mission.chart is some(chart) {
-      <p>"Spent: {game.mission.spent()} · Par: {chart.par()}"</p>
-    } else {
-      <p>"{(@fuel / test_cost).with_noun("test", "tests")} left"</p>
-    }
+    <p>{model_look.current.fuel_note}</p>
   </div>
 }
 
 // What the big button says, and whether it can be pressed.
 fn offer() -> (Text, Bool) {
-  has_chart = game.mission.chart is not none
+  look = model_look.current
   pair = bench.armed_pair else {
-    if not game.mission.has_test_left() {
-      return (if has_chart { "No test is left" } else { "Out of fuel" }, false)
-    }
-
+    if not game.mission.has_test_left() { return (look.no_test_button, false) }
     return (if bench.armed.is_empty() { "Flip two switches" } else { "Flip one more" }, false)
   }
 
@@ -113,7 +104,8 @@ fn offer() -> (Text, Bool) {
   match game.mission.refusal(pair) {
     none => ("Fire {pair.name()} ({units(price)})", true)
     some(:already_tested) => ("Replay {pair.name()} (free)", true)
-    some(:out_of_fuel) if has_chart => ("{pair.name()} is too dear ({units(price)})", false)
+    some(:out_of_fuel) if look.names_dear_pair =>
+      ("{pair.name()} is too dear ({units(price)})", false)
     else => ("Out of fuel", false)
   }
 }

@@ -1,5 +1,6 @@
 // What a test costs, and how much fuel there is. The shipyard gives a Lifeboat a chart, and the
 // other models none. Once a capsule is built, this is the only place where their rules differ.
+// panels/model_look.stet does the same job for the page.
 import ./chart { Chart }
 import ./shipyard { Model }
 import ./wiring { Pair }
