@@ -83,7 +83,7 @@ pub fn give_up() { change_mission(it => it.give_up()) }
 pub fn launch() {
   change_mission(it => it.launch())
   flown = copy @mission
-  if flown.stage == :working and flown.drawn() is not none {
+  if flown.stage == :working and flown.diagram.is_finished() {
     panic("the autopilot has a plan for every finished diagram")
   }
 

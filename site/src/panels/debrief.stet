@@ -72,8 +72,8 @@ fn listed(pairs: [Pair]) -> Text {
 }
 
 view Answer(answer: Wiring, nozzle: NozzleId) {
-  drawn = game.mission.diagram.finished() else panic("only a finished diagram is flown")
-  (real, guess) = (labels_on(answer, nozzle), labels_on(drawn, nozzle))
+  guessed = game.mission.diagram.finished() else panic("only a finished diagram is flown")
+  (real, guess) = (labels_on(answer, nozzle), labels_on(guessed, nozzle))
 
   <li class.wrong={real != guess}>
     "{nozzle + 1} "

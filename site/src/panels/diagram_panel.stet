@@ -3,13 +3,13 @@ import ../art/blueprint { Blueprint }
 import ../art/picture { Picture }
 import ../game
 import ../labeling
-import ../rules/diagram { Label }
+import ../rules/diagram { Label, labels }
 import ../rules/hull { NozzleId }
 import ./figures { Figures }
 import ./ground_control { price_of_help }
 
 live hull = game.mission.hull()
-live drawn = game.mission.diagram
+live diagram = game.mission.diagram
 live has_figures = game.mission.serial.model.has_figures
 
 pub view DiagramPanel() {
@@ -37,7 +37,7 @@ pub view DiagramPanel() {
 // A nozzle in the drawing acts as its callout does. The keyboard has just the callouts.
 view Drawing() {
   var is_over_nozzle = false
-  live drawing = Blueprint { hull: @hull, chosen: labeling.chosen_nozzle, dead: @drawn.dead }
+  live drawing = Blueprint { hull: @hull, chosen: labeling.chosen_nozzle, dead: @diagram.dead }
 
   <div
     class="drawing"
@@ -62,7 +62,7 @@ view Callout(id: NozzleId, y: F64) {
   <div
     id="callout-{id + 1}"
     class="callout {@nozzle.side.name}"
-    class.is-dead={@drawn.dead == id}
+    class.is-dead={@diagram.dead == id}
     style.top="{100.0 * y / blueprint.height}%"
   >
     <button
@@ -76,8 +76,8 @@ view Callout(id: NozzleId, y: F64) {
     </button>
     <span id="about-{id + 1}" hidden>{@nozzle.in_words()}</span>
     if @has_figures { <Figures shown={@nozzle.effect()}/> }
-    for label in diagram.labels key label.name() {
-      if @drawn.place_of(label) == id { <Tape label={label}/> }
+    for label in labels key label.name() {
+      if @diagram.place_of(label) == id { <Tape label={label}/> }
     }
   </div>
 }
@@ -99,17 +99,17 @@ view Tape(label: Label) {
 view Tray() {
   <div class="tray" tabindex="-1">
     <div class="loose">
-      for label in @drawn.loose_labels() key label.name() { <Tape label={label}/> }
+      for label in @diagram.loose_labels() key label.name() { <Tape label={label}/> }
     </div>
     <p class="prompt" role="status">
       if labeling.chosen_label is some(label) {
         "Now choose a nozzle for {label.name()}. "
-        if @drawn.place_of(label) is not none {
+        if @diagram.place_of(label) is not none {
           <button class="link" on.click={labeling.move(label, none)}>"Or peel it off"</button>
         }
       } else if labeling.chosen_nozzle is some(nozzle) {
         "Now choose a label for nozzle {nozzle + 1}."
-      } else if @drawn.loose_labels().is_empty() {
+      } else if @diagram.loose_labels().is_empty() {
         "Every label is on. You can still move them."
       } else {
         "Drag a label to its nozzle, or press each in turn. "
@@ -142,7 +142,7 @@ view Foothold() {
 }
 
 view DockButton() {
-  loose = @drawn.loose_labels().size
+  loose = @diagram.loose_labels().size
 
   <button
     class="primary big"

@@ -42,32 +42,33 @@ pub fn Burn.works_on(self, capsule: Capsule) -> Bool {
   @mix.effect_on(capsule) == @maneuver.direction.times(@strength)
 }
 
-spec fn is_sound(burn: Burn, drawn: Capsule) -> Bool {
+spec fn is_sound(burn: Burn, believed: Capsule) -> Bool {
   mix = burn.mix
 
   // A nozzle can only push.
   only_pushes = mix.first.amount >= 0 and mix.second.amount >= 0 and mix.third.amount >= 0
-  only_pushes and burn.strength > 0 and burn.works_on(drawn)
+  only_pushes and burn.strength > 0 and burn.works_on(believed)
 }
 
 // This is none if the nozzles can't make one of the maneuvers.
-pub fn plan(drawn: Capsule) -> List<Burn>? {
+pub fn plan(believed: Capsule) -> List<Burn>? {
   claim if result is some(burns) {
-    burns.size == Maneuver.all.size
-      and every at, burn in burns { burn.maneuver == Maneuver.all[at] and is_sound(burn, drawn) }
+    burns.size == Maneuver.all.size and every at, burn in burns {
+      burn.maneuver == Maneuver.all[at] and is_sound(burn, believed)
+    }
   }
 
   var burns = List<Burn>()
-  for maneuver in Maneuver.all { burns.push(try cheapest_burn(drawn, maneuver)) }
+  for maneuver in Maneuver.all { burns.push(try cheapest_burn(believed, maneuver)) }
   burns
 }
 
-fn cheapest_burn(drawn: Capsule, maneuver: Maneuver) -> Burn? {
-  claim if result is some(burn) { burn.maneuver == maneuver and is_sound(burn, drawn) }
+fn cheapest_burn(believed: Capsule, maneuver: Maneuver) -> Burn? {
+  claim if result is some(burn) { burn.maneuver == maneuver and is_sound(burn, believed) }
 
   var cheapest: Burn? = none
   for trio in trios {
-    burn = solve(drawn, maneuver, trio) else continue
+    burn = solve(believed, maneuver, trio) else continue
     if cheapest is some(best) and best.gas_used() <= burn.gas_used() { continue }
     cheapest = burn
   }
@@ -96,10 +97,10 @@ fn all_trios() -> List<Trio> {
 }
 
 // Finds by Cramer's rule how hard to fire three switches, so that their side effects cancel.
-fn solve(drawn: Capsule, maneuver: Maneuver, trio: Trio) -> Burn? {
-  claim if result is some(burn) { burn.maneuver == maneuver and is_sound(burn, drawn) }
+fn solve(believed: Capsule, maneuver: Maneuver, trio: Trio) -> Burn? {
+  claim if result is some(burn) { burn.maneuver == maneuver and is_sound(burn, believed) }
 
-  (a, b, c) = (drawn.effect_of(trio.0), drawn.effect_of(trio.1), drawn.effect_of(trio.2))
+  (a, b, c) = (believed.effect_of(trio.0), believed.effect_of(trio.1), believed.effect_of(trio.2))
   (first, second, third, strength) = try weigh(a, b, c, maneuver.direction)
   mix = Mix {
     first: Share { switch: trio.0, amount: first },

@@ -21,6 +21,7 @@ test "the nozzle that's marked dead is never fired" (dead: hull.NozzleId) {
 
 test "a burn from a wrong diagram doesn't work on the real capsule" {
   real = symmetric_capsule(in_order, 0)
-  drawn = symmetric_capsule([0, 1, 2, 4, 3, 5, 6, 7], 0)
-  expect burns_for(drawn).map(burn => burn.works_on(real)) == [true, true, true, true, false, false]
+  believed = symmetric_capsule([0, 1, 2, 4, 3, 5, 6, 7], 0)
+  expect burns_for(believed).map(burn => burn.works_on(real))
+    == [true, true, true, true, false, false]
 }

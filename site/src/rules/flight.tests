@@ -1,8 +1,8 @@
 import ./samples { in_order, symmetric_capsule }
 import ./shipyard { Serial }
 
-fn fly_by(drawn: Capsule, real: Capsule) -> Flight {
-  fly(autopilot.plan(drawn) else panic("it can't be steered"), real)
+fn fly_by(believed: Capsule, real: Capsule) -> Flight {
+  fly(autopilot.plan(believed) else panic("it can't be steered"), real)
 }
 
 test "a right diagram docks every capsule" (serial: Serial) {

@@ -120,12 +120,16 @@ pub fn Mission.move_label(edit self, label: Label, to: NozzleId?) {
 
 pub fn Mission.is_over(self) -> Bool { @stage is :docked | :given_up }
 
+// Whether the player has had a reading or a placement. Ground control now places a label only
+// once the readings settle it, so only an old save has a placement and no reading.
+pub fn Mission.has_clues(self) -> Bool { not @readings.is_empty() or @placement is not none }
+
 // Whether there's work that a new mission would throw away.
 pub fn Mission.is_under_way(self) -> Bool {
   spec has_label = any label: Label { @diagram.place_of(label) is not none }
   claim if @answer() is none and (@fuel < @tank() or has_label or @placement is not none) { result }
 
-  not @is_over() and (not @readings.is_empty() or @diagram != Diagram() or @placement is not none)
+  not @is_over() and (@has_clues() or @diagram != Diagram())
 }
 
 pub fn Mission.answer(self) -> Wiring? {

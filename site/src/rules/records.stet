@@ -6,9 +6,8 @@ import ./shipyard { Model, Serial, highest_number }
 pub type Records {
   // The most that each model has earned, by its name.
   stars: Map<Text, Int> = Map(),
-  // The capsules that the player has fired a test or had a label placed in, and those that they've
-  // launched.
-  tested: Set<Serial> = Set(),
+  // The capsules in which the player has had a clue, and those that they've launched.
+  with_clues: Set<Serial> = Set(),
   flown: Set<Serial> = Set(),
 }
   claim every _, best in @stars { 0 <= best <= 3 }
@@ -17,7 +16,7 @@ pub type Records {
     every serial: Serial { @star_limit(serial) <= old @star_limit(serial) }
   }
 
-pub Records is Json
+pub Records is Json { with_clues as "tested" }
 
 pub fn Records.new() -> Records { Records {} }
 
@@ -27,11 +26,10 @@ pub fn Records.best_stars(self, model: Model) -> Int {
   @stars.get(model.name) else 0
 }
 
-// The most stars that a new mission in this capsule can earn. Only one flight is the first, tests
-// that came from another tank can't be counted against this one's allowance, and a placed label
-// can be remembered.
+// The most stars that a new mission in this capsule can earn. Only one flight is the first, and a
+// clue from an earlier mission can be remembered for free.
 pub fn Records.star_limit(self, serial: Serial) -> StarLimit {
-  if @flown.has(serial) { 1 } else if @tested.has(serial) { 2 } else { 3 }
+  if @flown.has(serial) { 1 } else if @with_clues.has(serial) { 2 } else { 3 }
 }
 
 // Every mission begins here, as package.stet insists.
@@ -72,6 +70,6 @@ pub fn Records.note(edit self, mission: Mission) {
 
   serial = mission.serial
   @stars[serial.model.name] = max(mission.stars(), @best_stars(serial.model))
-  if not mission.readings.is_empty() or mission.placement is not none { _ = @tested.add(serial) }
+  if mission.has_clues() { _ = @with_clues.add(serial) }
   if mission.has_missed or mission.stage != :working { _ = @flown.add(serial) }
 }

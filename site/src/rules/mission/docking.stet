@@ -2,14 +2,14 @@
 part of mission
 
 // The capsule as the player believes it to be, once the diagram is finished.
-pub fn Mission.drawn(self) -> Capsule? {
+pub fn Mission.believed_capsule(self) -> Capsule? {
   claim result?.wiring == @diagram.finished()
-  claim if result is some(drawn) { drawn.hull == @capsule.hull }
+  claim if result is some(believed) { believed.hull == @capsule.hull }
 
   Capsule { hull: @capsule.hull, wiring: try @diagram.finished() }
 }
 
-fn Mission.burns(self) -> List<Burn>? { autopilot.plan(try @drawn()) }
+fn Mission.burns(self) -> List<Burn>? { autopilot.plan(try @believed_capsule()) }
 
 // Whatever the real wiring, the dead nozzle and the readings are, the same diagram gets the same
 // burns, and the same green outline.
@@ -36,9 +36,9 @@ pub fn Mission.flight(self) -> Flight? {
 // What the autopilot believes is happening.
 pub fn Mission.rehearsal(self) -> Flight? {
   claim identical(result?.burns, @burns())
-  claim if result is some(believed) { identical(some(believed.capsule), @drawn()) }
+  claim if result is some(believed) { identical(some(believed.capsule), @believed_capsule()) }
 
-  flight.fly(try @burns(), try @drawn())
+  flight.fly(try @burns(), try @believed_capsule())
 }
 
 pub fn Mission.launch(edit self) {

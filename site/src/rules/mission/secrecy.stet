@@ -14,13 +14,14 @@ spec fn look_alike(one: Mission, other: Mission) -> Bool {
 pub proof fn no_question_gives_the_wiring_away(one: Mission, other: Mission, pair: Pair) {
   require look_alike(one, other)
   claim one.answer() is none and one.flight() is none and one.stars() == 0 and not one.is_over()
-  claim one.hull() == other.hull() and one.drawn() == other.drawn()
+  claim one.hull() == other.hull() and one.believed_capsule() == other.believed_capsule()
   claim identical(one.rehearsal(), other.rehearsal())
   claim one.reading_for(pair) == other.reading_for(pair)
   claim one.refusal(pair) == other.refusal(pair)
   claim one.price_of(pair) == other.price_of(pair) and one.has_test_left() == other.has_test_left()
   claim one.tank() == other.tank() and one.spent() == other.spent()
   claim one.is_under_way() == other.is_under_way() and one.has_offer() == other.has_offer()
+  claim one.has_clues() == other.has_clues()
   claim one.is_third_star_in_reach() == other.is_third_star_in_reach()
 }
 
