@@ -111,7 +111,7 @@ test "a tab that slept through the asking, or through a change of capsule, place
   number = each(11, 12)
   var elsewhere = Mission(Serial { model: :trainer, number })
   mission.fire_all(edit elsewhere, samples.pairs_of("AB AC AD"))
-  if number == 11 { elsewhere.ask_to_place(:letter(:a)) }
+  if number == 11 { _ = elsewhere.ask_to_place(:letter(:a)) }
   tab = player.sit_down()
   tab.store(:local, "mission", json.encode(elsewhere), is_heard: false)
   ask_to_place(tab, "C")

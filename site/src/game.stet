@@ -5,7 +5,7 @@ import ./rules/deduction
 import ./rules/diagram { Label }
 import ./rules/flight { Flight }
 import ./rules/hull { NozzleId }
-import ./rules/mission { Mission }
+import ./rules/mission { Mission, Reply }
 import ./rules/records { Records }
 import ./rules/shipyard { Model, Serial }
 import ./rules/wiring { Pair }
@@ -64,18 +64,13 @@ pub fn fire(pair: Pair) {
   _ = change_mission(it => it.chart == shown and it.fire(pair))
 }
 
-// This places nothing if another tab has boarded a capsule other than the one that's shown. It
-// returns true if ground control declined, which leaves its offer open.
-pub fn ask_to_place(label: Label) -> Bool {
+// This places nothing if another tab has boarded a capsule other than the one that's shown.
+pub fn ask_to_place(label: Label) -> Reply {
   shown = copy @mission.serial
-  change_mission(it => {
-    if it.serial != shown { return false }
-    it.ask_to_place(label)
-    it.has_offer()
-  })
+  change_mission(it => if it.serial == shown { it.ask_to_place(label) } else { Reply.unavailable })
 }
 
-pub fn ask_about(pair: Pair) { change_mission(it => it.ask_about(pair)) }
+pub fn ask_to_explain(pair: Pair) { change_mission(it => it.ask_to_explain(pair)) }
 pub fn move_label(label: Label, to: NozzleId?) { change_mission(it => it.move_label(label, to)) }
 pub fn revise() { change_mission(it => it.revise()) }
 pub fn give_up() { change_mission(it => it.give_up()) }

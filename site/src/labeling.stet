@@ -38,7 +38,7 @@ pub fn move(label: Label, to: NozzleId?) {
 }
 
 pub fn ask_to_place(label: Label) {
-  is_declined = game.ask_to_place(label)
+  is_declined = game.ask_to_place(label) == :unsettled
   @choice = if is_declined { :declined(declined_now(label)) } else { :nothing }
 }
 

@@ -15,7 +15,7 @@ pub view GroundControl() {
     </p>
     <p class="advice">{advice()}</p>
     if bench.shown is some(reading) and not is_explained(reading) {
-      <button class="small" on.click={game.ask_about(reading.pair)}>
+      <button class="small" on.click={game.ask_to_explain(reading.pair)}>
         "Explain {reading.pair.name()}"
       </button>
       <small>{price_of_help("Asking")}</small>
@@ -35,7 +35,7 @@ pub fn price_of_help(subject: Str) -> Text {
 // The trainer's first test is a worked example, which costs nothing.
 fn is_explained(reading: Reading) -> Bool {
   is_example = game.mission.serial.model == :trainer and game.mission.readings.first() == reading
-  is_example or game.mission.hints.has(reading.pair)
+  is_example or game.mission.explained.has(reading.pair)
 }
 
 fn explanation(reading: Reading) -> Text {

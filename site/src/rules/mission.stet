@@ -27,7 +27,7 @@ pub type Mission {
   pub readonly readings: List<Reading> = [],
   pub readonly diagram: Diagram = Diagram(),
   // The tests that ground control has been asked to explain.
-  pub readonly hints: List<Pair> = [],
+  pub readonly explained: List<Pair> = [],
   // This stays as it is, wherever the player moves that label afterwards. An older save may have
   // one that its readings don't settle.
   pub readonly placement: Placement? = none,
@@ -73,12 +73,12 @@ pub type Mission {
   claim every method {
     if old @placement is not none { @placement == old @placement }
   }
-  // A miss or a hint is never forgotten, so a star that it cost can't be won back.
+  // A miss or an explanation is never forgotten, so a star that it cost can't be won back.
   claim every method {
     if old @has_missed { @has_missed }
   }
   claim every method {
-    every pair in old @hints { @hints.has(pair) }
+    every pair in old @explained { @explained.has(pair) }
   }
   claim every method { @star_limit == old @star_limit }
   claim every method {
@@ -93,12 +93,12 @@ pub type Mission {
     if old @is_genuine() { @is_genuine() }
   }
 
-pub Mission is Json
+pub Mission is Json { explained as "hints" }
 
 pub fn Mission.new(serial: Serial, star_limit: StarLimit = 3) -> Mission {
   claim result.serial == serial and result.star_limit == star_limit and result.is_genuine()
   claim result.stage == :working and not result.has_missed and result.diagram == Diagram()
-  claim result.readings.is_empty() and result.hints.is_empty() and result.placement is none
+  claim result.readings.is_empty() and result.explained.is_empty() and result.placement is none
 
   chart = shipyard.chart_for(serial)
   fuel = full_tank(serial.model, chart)

@@ -36,8 +36,8 @@ test "a mission that has docked can't be reopened, or changed by any other step"
   docked = copy mission
   mission.revise()
   mission.give_up()
-  mission.ask_about(pairs[0])
-  mission.ask_to_place(:dead)
+  mission.ask_to_explain(pairs[0])
+  _ = mission.ask_to_place(:dead)
   mission.move_label(:dead, none)
   expect not mission.fire(pairs[6])
   expect mission.stage == :docked and mission == docked

@@ -56,7 +56,7 @@ pub fn Mission.fire(edit self, pair: Pair) -> Bool {
   }
 
   claim if not result { identical(self, old self) }
-  claim @stage == old @stage and @hints == old @hints and @has_missed == old @has_missed
+  claim @stage == old @stage and @explained == old @explained and @has_missed == old @has_missed
 
   if @refusal(pair) is not none { return false }
   price = @price_of(pair) else panic("a locked pair is refused")

@@ -1,11 +1,15 @@
-// Ground control's help.
+// Ground control gives two kinds of help. An explanation lists the nozzles that could have given a
+// reading, and a placement sticks one label on its right nozzle. stars.stet has what they cost.
 part of mission
 
-pub fn Mission.ask_about(edit self, pair: Pair) {
-  claim if old @stage == :working { @hints.has(pair) } else { identical(self, old self) }
-  claim identical(self, Mission { ..old self, hints: @hints })
+// What comes of asking for a placement. It's unavailable after a launch, or once it's been used.
+pub type Reply = placed | unsettled | unavailable
 
-  if @stage == :working and not @hints.has(pair) { @hints.push(pair) }
+pub fn Mission.ask_to_explain(edit self, pair: Pair) {
+  claim if old @stage == :working { @explained.has(pair) } else { identical(self, old self) }
+  claim identical(self, Mission { ..old self, explained: @explained })
+
+  if @stage == :working and not @explained.has(pair) { @explained.push(pair) }
 }
 
 // Whether every wiring that fits the log has the label where it really is.
@@ -18,11 +22,14 @@ spec fn Mission.settles(self, label: Label) -> Bool {
 }
 
 // Whether ground control has yet to place its one label.
-pub fn Mission.has_offer(self) -> Bool { @stage == :working and @placement is none }
+fn Mission.can_place(self) -> Bool { @stage == :working and @placement is none }
 
 // Has ground control stick a label on its right nozzle, if the readings settle which that is.
-pub fn Mission.ask_to_place(edit self, label: Label) {
-  claim if old @stage == :working and old @placement is none and old @settles(label) {
+pub fn Mission.ask_to_place(edit self, label: Label) -> Reply {
+  spec is_available = old @stage == :working and old @placement is none
+  claim (result == :unavailable) == not is_available
+  claim (result == :placed) == (is_available and old @settles(label))
+  claim if is_available and old @settles(label) {
     @placement is some(placed)
       and placed.label == label
       and @diagram.place_of(label) == placed.nozzle
@@ -39,8 +46,9 @@ pub fn Mission.ask_to_place(edit self, label: Label) {
     if old @diagram.place_of(other) == right { @diagram.place_of(other) == right }
   }
 
-  if not @has_offer() { return }
-  nozzle = deduction.settled_nozzle(@capsule.hull, @readings, label) else return
+  if not @can_place() { return :unavailable }
+  nozzle = deduction.settled_nozzle(@capsule.hull, @readings, label) else return :unsettled
   @diagram.move(label, nozzle)
   @placement = Placement { label, nozzle }
+  :placed
 }

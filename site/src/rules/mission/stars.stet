@@ -13,7 +13,7 @@ pub fn Mission.stars(self) -> Int {
     none => @readings.size <= 6
   }
 
-  spec is_unaided = @hints.is_empty() and @placement is none
+  spec is_unaided = @explained.is_empty() and @placement is none
 
   claim 0 <= result <= 3 and (result >= 1) == (@stage == :docked)
   claim (result >= 2) == (result >= 1 and is_right and not @has_missed and @star_limit >= 2)
@@ -26,7 +26,7 @@ pub fn Mission.stars(self) -> Int {
 
 // Whether docking by the right diagram would earn three stars. Help is free once it wouldn't.
 pub fn Mission.is_third_star_in_reach(self) -> Bool {
-  had_help = not @hints.is_empty() or @placement is not none
+  had_help = not @explained.is_empty() or @placement is not none
   @star_limit == 3 and is_within_allowance(@serial.model, @fuel) and not (@has_missed or had_help)
 }
 
@@ -35,8 +35,13 @@ pub fn Mission.is_third_star_in_reach(self) -> Bool {
 pub proof fn help_costs_what_is_said(now: Mission, unaided: Mission, aided: Mission) {
   require identical(unaided, Mission { ..now, diagram: unaided.diagram, stage: unaided.stage })
   require unaided.stage == :docked and unaided.diagram.finished() == now.capsule.wiring
-  require identical(aided, Mission { ..unaided, hints: aided.hints, placement: aided.placement })
-  require not aided.hints.is_empty() or aided.placement is not none
+  require identical(aided, Mission {
+    ..unaided,
+    explained: aided.explained,
+    placement: aided.placement,
+  })
+
+  require not aided.explained.is_empty() or aided.placement is not none
   claim now.is_third_star_in_reach() == (unaided.stars() == 3)
   claim unaided.stars() - aided.stars() == if now.is_third_star_in_reach() { 1 } else { 0 }
 }

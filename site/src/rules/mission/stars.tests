@@ -7,10 +7,10 @@ test "a right diagram earns three stars in six tests, and two in seven" {
   expect mission.stars() == stars and mission.answer() == mission.capsule.wiring
 }
 
-test "a hint costs the third star" {
+test "an explanation costs the third star" {
   var mission = trainer()
   expect mission.fire(pairs[0])
-  mission.ask_about(pairs[0])
+  mission.ask_to_explain(pairs[0])
   label(edit mission, 0)
   mission.launch()
   expect mission.stars() == 2
@@ -19,8 +19,8 @@ test "a hint costs the third star" {
 test "an explanation and a placed label cost the same one star" {
   var mission = trainer()
   survey(edit mission)
-  mission.ask_about(pairs[0])
-  mission.ask_to_place(:dead)
+  mission.ask_to_explain(pairs[0])
+  _ = mission.ask_to_place(:dead)
   expect mission.placement is not none
   label(edit mission, 0)
   mission.launch()
