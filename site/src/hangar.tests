@@ -186,11 +186,12 @@ test "copying out a wiring that was shown doesn't count as a right first flight"
 
 test "whatever cost a star, leaving the capsule and coming back doesn't win it again" {
   set_time_limit(5m)
-  (play, stars) = each(("label", 3), ("hint", 2), ("seven tests", 2), ("miss", 1), ("luck", 1))
+  (play, stars) =
+    each(("label", 3), ("explanation", 2), ("seven tests", 2), ("miss", 1), ("luck", 1))
   tab = player.sit_down()
   match play {
     "label" => player.stick(tab, "A", 1)
-    "hint" => {
+    "explanation" => {
       player.fire_all(tab, "AB AC")
       tab.click("Explain A + C")
     }

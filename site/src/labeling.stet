@@ -4,49 +4,36 @@ import page
 import extra/sortable/dragging
 import ./art/blueprint
 import ./game
-import ./rules/capsule { Reading }
+import ./placement
 import ./rules/diagram { Label }
 import ./rules/hull { NozzleId, nozzle_count }
 import ./rules/motion { Vector }
-import ./rules/shipyard { Serial }
 
-// A label that ground control wouldn't place, and the log that it went by.
-type Declined { label: Label, serial: Serial, readings: List<Reading> }
-
-type Choice = nothing | label(Label) | nozzle(NozzleId) | declined(Declined)
+type Choice = nothing | label(Label) | nozzle(NozzleId)
 
 var choice = Choice.nothing
 
 pub live chosen_label: Label? = if @choice is :label(label) { label } else { none }
 pub live chosen_nozzle: NozzleId? = if @choice is :nozzle(nozzle) { nozzle } else { none }
 
-// Another reading might settle the label, so the answer lasts only while the log is the same.
-pub fn declined_label() -> Label? {
-  :declined(declined) = @choice else return none
-  if declined == declined_now(declined.label) { declined.label } else { none }
+// Ground control's last reply goes as soon as the player turns to a label or a nozzle, or cancels.
+fn choose(choice: Choice) {
+  @choice = choice
+  placement.forget_declined()
 }
 
-fn declined_now(label: Label) -> Declined {
-  Declined { label, serial: game.mission.serial, readings: game.mission.readings }
-}
-
-pub fn cancel() { @choice = :nothing }
+pub fn cancel() { choose(:nothing) }
 
 pub fn move(label: Label, to: NozzleId?) {
   game.move_label(label, to)
   cancel()
 }
 
-pub fn ask_to_place(label: Label) {
-  is_declined = game.ask_to_place(label) == :unsettled
-  @choice = if is_declined { :declined(declined_now(label)) } else { :nothing }
-}
-
 pub fn press_nozzle(nozzle: NozzleId) {
   if @chosen_label is some(label) {
     move(label, nozzle)
   } else {
-    @choice = if @chosen_nozzle == nozzle { :nothing } else { :nozzle(nozzle) }
+    choose(if @chosen_nozzle == nozzle { :nothing } else { :nozzle(nozzle) })
   }
 }
 
@@ -57,7 +44,7 @@ pub fn press_label(label: Label) {
     :label(held) if held == label => cancel()
     // A label that's on the diagram covers its nozzle, so this press was meant for the nozzle.
     :label(held) if place is not none => move(held, place)
-    else => @choice = :label(label)
+    else => choose(:label(label))
   }
 }
 
@@ -70,7 +57,7 @@ pub fn guess_the_rest() {
 }
 
 live drag =
-  dragging.drag<Label>(on.lift: @choice = :label(value), on.drop: drop(), on.cancel: cancel())
+  dragging.drag<Label>(on.lift: choose(:label(value)), on.drop: drop(), on.cancel: cancel())
 
 // The label that's being dragged, and where in the window it is.
 pub live dragged: Label? = if @drag.is_lifted { @chosen_label } else { none }

@@ -56,18 +56,18 @@ test "a mission, best stars and played capsules from before the Lifeboat load wi
   expect tab.texts(css(".serial")) == ["Prototype 5 Played before: 2 stars at most"]
 }
 
-test "a Derelict from before labels could be placed loses nothing, and has its offer" {
+test "a Derelict from before labels could be placed loses nothing, and can have one placed" {
   tab = reopen(derelict_with_no_placement)
   expect tab.count(css(".toast")) == 0 and tab.texts(css(".serial")) == ["Derelict 777"]
   expect player.log_rows(tab) == ["A + B +1 0 −1 –", "A + C 0 0 −4 –", "A + D 0 +1 −2 –"]
   tab.click("Show A + B")
-  expect tab.has_text(css(".hint"), "either way round")
+  expect tab.has_text(css(".explanation"), "either way round")
   player.ask_to_place(tab, "D")
   expect player.labels_on(tab, 8) == ["D"]
   expect tab.is_visible("Fuel: 6 units") and tab.count(css(".callout .figures")) == 0
 }
 
-test "a Lifeboat from before labels could be placed loses nothing, and has its offer" {
+test "a Lifeboat from before labels could be placed loses nothing, and can have one placed" {
   tab = reopen(lifeboat_with_no_placement)
   expect tab.count(css(".toast")) == 0 and tab.texts(css(".serial")) == ["Lifeboat 1813"]
   expect player.fuel(tab) == ["Fuel: 11 units", "Spent: 2 · Par: 9"]
@@ -83,7 +83,8 @@ test "a mission whose readings don't settle its placed label loads as it was" {
   expect tab.count(css(".toast")) == 0 and tab.is_visible("No tests yet.")
   expect player.labels_on(tab, 5) == ["A"] and tab.is_visible("A goes on nozzle 5.")
   tab.click("Label B")
-  expect tab.has_text(css(".tray"), "Now choose a nozzle") and not tab.is_visible(player.offer)
+  expect tab.has_text(css(".tray"), "Now choose a nozzle")
+    and not tab.is_visible(player.place_button)
   tab.press("escape")
   player.label_all(tab, player.answer, 8)
   player.dock(tab)

@@ -95,11 +95,11 @@ pub fn label_all(tab: BrowserTab, letters: Str, dead: Int) {
   stick(tab, "DEAD", dead)
 }
 
-pub const offer = "Ask ground control to place it"
+pub const place_button = "Ask ground control to place it"
 
 pub fn ask_to_place(tab: BrowserTab, label: Str) {
   tab.click("Label {label}")
-  tab.click(offer)
+  tab.click(place_button)
 }
 
 pub fn dock(tab: BrowserTab) {

@@ -158,20 +158,6 @@
   margin-bottom: 4px;
 }
 
-/* Its room is kept while it's empty, so that picking a label up doesn't shift the others. */
-.foothold {
-  display: flex;
-  flex-wrap: wrap;
-  align-items: center;
-  justify-content: center;
-  gap: 0 8px;
-  min-height: 28px;
-
-  small { font-size: 0.72rem }
-}
-
-.placed, .declined { color: var(--amber) }
-
 @media (prefers-reduced-motion: no-preference) {
   .loose .tape {
     animation: float 3.1s ease-in-out infinite alternate;

@@ -6,7 +6,7 @@ import ../labeling
 import ../rules/diagram { Label, labels }
 import ../rules/hull { NozzleId }
 import ./figures { Figures }
-import ./ground_control { price_of_help }
+import ./ground_control { PlacementLine }
 
 live hull = game.mission.hull()
 live diagram = game.mission.diagram
@@ -116,29 +116,8 @@ view Tray() {
         <button class="link" on.click={labeling.guess_the_rest()}>"Or guess the rest"</button>
       }
     </p>
-    <Foothold/>
+    <PlacementLine/>
   </div>
-}
-
-// Ground control's offer, and then its answer in the same place.
-view Foothold() {
-  <p class="foothold" role="status">
-    if game.mission.placement is some(placed) {
-      <span class="placed">"{placed.label.name()} goes on nozzle {placed.nozzle + 1}."</span>
-    } else if labeling.chosen_label is some(label) {
-      <button
-        class="small"
-        aria-describedby="foothold-cost"
-        on.click={labeling.ask_to_place(label)}
-      >
-        "Ask ground control to place it"
-      </button>
-      " "
-      <small id="foothold-cost">{price_of_help("It")}</small>
-    } else if labeling.declined_label() is some(label) {
-      <span class="declined">"The readings don't settle {label.name()} yet."</span>
-    }
-  </p>
 }
 
 view DockButton() {

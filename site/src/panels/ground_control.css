@@ -25,11 +25,19 @@ h3 {
   text-transform: uppercase;
 }
 
-p { width: 100% }
+.radio p { width: 100% }
 
-small {
-  color: var(--dim);
-  font-size: 0.72rem;
+small { font-size: 0.72rem }
+.radio small { color: var(--dim) }
+
+/* Its room is kept while it's empty, so that picking a label up doesn't shift the others. */
+.placement {
+  display: flex;
+  flex-wrap: wrap;
+  align-items: center;
+  justify-content: center;
+  gap: 0 8px;
+  min-height: 28px;
 }
 
-.hint { color: var(--amber) }
+.explanation, .placed, .declined { color: var(--amber) }

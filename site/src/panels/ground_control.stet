@@ -1,16 +1,29 @@
-// Advice from the ground, which knows no more than the player does.
+// All that ground control says: its free advice, and its two kinds of help, the explanation and the
+// placement. It knows no more than the player does.
 import icons { Icon }
 import ../bench
 import ../game
+import ../labeling
+import ../placement
 import ../rules/capsule { Reading }
 import ../rules/deduction { Cause }
 import ../rules/shipyard { Model }
 import ./model_look
 
+type Help = explanation | placement
+
+live is_third_star_at_stake = game.mission.is_third_star_in_reach()
+
+table price_of(help: Help, is_third_star_at_stake: Bool) -> Str {
+  :explanation | true  => "Asking costs the third star."
+  :placement   | true  => "It costs the third star."
+  _            | false => "It costs no star now."
+}
+
 pub view GroundControl() {
   <div class="radio">
     <h3><Icon name={icons.radio_tower}/>"Ground control"</h3>
-    <p class="hint" role="status">
+    <p class="explanation" role="status">
       if bench.shown is some(reading) and is_explained(reading) { {explanation(reading)} }
     </p>
     <p class="advice">{advice()}</p>
@@ -18,18 +31,33 @@ pub view GroundControl() {
       <button class="small" on.click={game.ask_to_explain(reading.pair)}>
         "Explain {reading.pair.name()}"
       </button>
-      <small>{price_of_help("Asking")}</small>
+      <small>{price_of(:explanation, @is_third_star_at_stake)}</small>
     }
   </div>
 }
 
-// The subject begins the sentence that names the price.
-pub fn price_of_help(subject: Str) -> Text {
-  if game.mission.is_third_star_in_reach() {
-    "{subject} costs the third star."
-  } else {
-    "It costs no star now."
-  }
+// This is in the diagram's tray. It has the button that asks, and then the reply in its place.
+pub view PlacementLine() {
+  <p class="placement" role="status">
+    if game.mission.placement is some(placed) {
+      <span class="placed">"{placed.label.name()} goes on nozzle {placed.nozzle + 1}."</span>
+    } else if labeling.chosen_label is some(label) {
+      <button
+        class="small"
+        aria-describedby="placement-price"
+        on.click={
+          labeling.cancel()
+          placement.ask(label)
+        }
+      >
+        "Ask ground control to place it"
+      </button>
+      " "
+      <small id="placement-price">{price_of(:placement, @is_third_star_at_stake)}</small>
+    } else if placement.declined_label() is some(label) {
+      <span class="declined">"The readings don't settle {label.name()} yet."</span>
+    }
+  </p>
 }
 
 // The trainer's first test is a worked example, which costs nothing.

@@ -19,7 +19,7 @@ test "on a phone, How to play opens at its top" {
   expect tab.bounding_box(css("dialog h2")).y >= 0.0
 }
 
-test "How to play mentions the offer, its price, and which labels it will place" {
+test "How to play mentions the placement, its price, and which labels it will place" {
   tab = player.sit_down()
   tab.click("How to play")
   expect tab.has_text(css("dialog"), "ask ground control to place it. That costs the third star.")

@@ -1,4 +1,4 @@
-import test_tabs { css, open_tab }
+import test_tabs { css }
 import ../player { fire, stick }
 
 with test_tabs
@@ -68,24 +68,4 @@ test "the count of wirings falls with each test, down to one" {
     expect tab.texts(css(".suspects strong")) == [count]
     expect tab.has_text(css(".advice"), "all the data you need") == (count == "1")
   }
-}
-
-test "ground control explains the trainer's first test, and others when it's asked" {
-  tab = player.sit_down()
-  fire(tab, "AF")
-  expect tab.texts(css(".hint")) == ["A + F must be nozzles 5 and the dead one, either way round."]
-  fire(tab, "BH")
-  expect not tab.has_text(css(".radio"), "either way round")
-  tab.click("Explain B + H")
-  expect tab.has_text(css(".hint"), "could be nozzles 1 and 4, or 2 and 6, or 3 and 7, or 5 and 8,")
-  fire(tab, "CD")
-  expect not tab.has_text(css(".radio"), "either way round")
-}
-
-test "no other model gets a free explanation" {
-  tab = open_tab("/?capsule=freighter-1")
-  fire(tab, "AB")
-  expect not tab.has_text(css(".radio"), "either way round")
-  tab.click("Explain A + B")
-  expect tab.has_text(css(".radio"), "either way round")
 }

@@ -93,7 +93,7 @@ view Fuel() {
 }
 
 // What the big button says, and whether it can be pressed.
-fn offer() -> (Text, Bool) {
+fn fire_button_state() -> (Text, Bool) {
   look = model_look.current
   pair = bench.armed_pair else {
     if not game.mission.has_test_left() { return (look.no_test_button, false) }
@@ -111,7 +111,7 @@ fn offer() -> (Text, Bool) {
 }
 
 view FireButton() {
-  (words, is_ready) = offer()
+  (words, is_ready) = fire_button_state()
 
   <button class="primary big" disabled={not is_ready} on.click={bench.fire()}>{words}</button>
 }

@@ -3,7 +3,8 @@ import json
 import test_tabs { BrowserTab, css, wait }
 import ./old_saves
 import ./player {
-  ask_to_place, dock, fire, fire_all, labels_on, loose_labels, offer, stars, stick, trainer_after,
+  ask_to_place, dock, fire, fire_all, labels_on, loose_labels, place_button, stars, stick,
+  trainer_after,
 }
 import ./rules/mission { Mission }
 import ./rules/samples
@@ -11,32 +12,32 @@ import ./rules/shipyard { Serial }
 
 with test_tabs
 
-// Picks a label up, sees whether the offer is made, and puts the label down again.
-fn is_offered(tab: BrowserTab, label: Str) -> Bool {
+// Picks a label up, sees whether the button is there, and puts the label down again.
+fn is_button_shown(tab: BrowserTab, label: Str) -> Bool {
   tab.click("Label {label}")
   expect tab.has_text(css(".tray"), "Now choose a nozzle for {label}.")
-  is_shown = tab.is_visible(offer)
+  is_shown = tab.is_visible(place_button)
   tab.press("escape")
   is_shown
 }
 
-test "a label from the tray is placed for no fuel, and then the offer is gone for good" {
+test "a label from the tray is placed for no fuel, and then the button is gone for good" {
   set_time_limit(120s)
   tab = trainer_after("AB AC")
-  expect not tab.is_visible(offer)
+  expect not tab.is_visible(place_button)
   tab.click("Label A")
   expect tab.is_visible("It costs the third star.")
-  tab.click(offer)
+  tab.click(place_button)
   expect labels_on(tab, 5) == ["A"] and tab.is_visible("A goes on nozzle 5.")
   expect loose_labels(tab) == "B C D E F G H DEAD"
     and tab.count(css(".tape[aria-pressed=true]")) == 0
   expect tab.is_visible("Fuel: 12 units") and tab.count(css(".log tbody tr")) == 2
 
-  expect not is_offered(tab, "C")
+  expect not is_button_shown(tab, "C")
   tab.click("Label A")
   tab.click("Or peel it off")
   tab.reload()
-  expect not is_offered(tab, "C") and loose_labels(tab) == "A B C D E F G H DEAD"
+  expect not is_button_shown(tab, "C") and loose_labels(tab) == "A B C D E F G H DEAD"
   expect tab.is_visible("A goes on nozzle 5.")
 }
 
@@ -58,22 +59,22 @@ test "the dead tag is placed beside its letter, and docking earns two stars" {
   expect stars(tab) == 2
 }
 
-test "seeing the offer is free, but asking about a label that's right already still counts" {
+test "seeing the button is free, but asking about a label that's right already still counts" {
   set_time_limit(5m)
   asks = each(false, true)
   tab = trainer_after("AB AC AD EF EG EH")
   player.label_all(tab, player.answer, 8)
-  expect is_offered(tab, "H")
+  expect is_button_shown(tab, "H")
   if asks {
     ask_to_place(tab, "H")
-    expect labels_on(tab, 2) == ["H"] and not is_offered(tab, "H")
+    expect labels_on(tab, 2) == ["H"] and not is_button_shown(tab, "H")
   }
 
   dock(tab)
   expect stars(tab) == if asks { 2 } else { 3 }
 }
 
-test "the next mission has its own offer, and a Lifeboat pays no fuel for it" {
+test "the next mission has its own placement, and a Lifeboat pays no fuel for it" {
   set_time_limit(120s)
   tab = trainer_after("AB AC")
   ask_to_place(tab, "A")
@@ -86,7 +87,7 @@ test "the next mission has its own offer, and a Lifeboat pays no fuel for it" {
   expect player.fuel(tab) == ["Fuel: 13 units", "Spent: 6 · Par: 15"]
 }
 
-test "a missed flight neither uses the offer up nor gives it back" {
+test "a missed flight neither uses the placement up nor gives it back" {
   set_time_limit(5m)
   has_asked = each(false, true)
   tab = trainer_after("AB AC")
@@ -94,16 +95,16 @@ test "a missed flight neither uses the offer up nor gives it back" {
   player.label_all(tab, player.answer, 1)
   dock(tab)
   tab.click("Fix the diagram")
-  expect is_offered(tab, "DEAD") == not has_asked
+  expect is_button_shown(tab, "DEAD") == not has_asked
 }
 
-test "two tabs share one offer" {
+test "two tabs share one placement" {
   set_time_limit(120s)
   (one, other) = (trainer_after("AB AC"), player.sit_down())
   other.click("Label C")
-  expect other.is_visible(offer)
+  expect other.is_visible(place_button)
   ask_to_place(one, "A")
-  expect not other.is_visible(offer) and other.is_visible("A goes on nozzle 5.")
+  expect not other.is_visible(place_button) and other.is_visible("A goes on nozzle 5.")
 }
 
 test "a tab that slept through the asking, or through a change of capsule, places nothing" {
@@ -116,7 +117,7 @@ test "a tab that slept through the asking, or through a change of capsule, place
   tab.store(:local, "mission", json.encode(elsewhere), is_heard: false)
   ask_to_place(tab, "C")
   expect player.saved_text(tab) == json.encode(elsewhere)
-  expect tab.texts(css(".foothold")).join("")
+  expect tab.texts(css(".placement")).join("")
     == if number == 11 { "A goes on nozzle 5." } else { "" }
 }
 
@@ -136,21 +137,21 @@ test "leaving a capsule and coming back doesn't win the third star back" {
   tab.click("Board")
   tab.visit("/?capsule=trainer-11")
   expect tab.texts(css(".serial")) == ["Trainer 11 Played before: 2 stars at most"]
-  expect is_offered(tab, "B")
+  expect is_button_shown(tab, "B")
 }
 
-test "the offer is taken by keyboard, and the focus stays in the tray" {
+test "a placement is asked for by keyboard, and the focus stays in the tray" {
   set_time_limit(120s)
   tab = trainer_after("EG EH")
   tab.focus("Label H")
   for key in ["enter", "tab", "tab"] { tab.press(key) }
-  expect tab.is_focused(offer)
+  expect tab.is_focused(place_button)
   tab.press(each("enter", "space"))
   expect labels_on(tab, 2) == ["H"] and tab.is_focused(css(".tray"))
-  expect tab.texts(css(".foothold[role=status]")) == ["H goes on nozzle 2."]
+  expect tab.texts(css(".placement[role=status]")) == ["H goes on nozzle 2."]
 }
 
-test "on a phone, the offer fits and is big enough to tap" {
+test "on a phone, the button fits and is big enough to tap" {
   set_time_limit(120s)
   tab = player.open_on_phone("/", each(320, 390, 430), 640)
   tab.set_frame_rate(4)
@@ -159,21 +160,22 @@ test "on a phone, the offer fits and is big enough to tap" {
   // The label is scrolled to where Fire was, and a tap there at once would be a double tap.
   wait(1s)
   tab.tap("Label C")
-  expect not tab.overflows_horizontally(css("html")) and tab.bounding_box(offer).height >= 36.0
+  expect not tab.overflows_horizontally(css("html"))
+    and tab.bounding_box(place_button).height >= 36.0
 
-  // Likewise, the offer is scrolled to where the label was.
+  // Likewise, the button is scrolled to where the label was.
   wait(1s)
-  tab.tap(offer)
+  tab.tap(place_button)
   expect labels_on(tab, 4) == ["C"] and tab.is_visible("C goes on nozzle 4.")
 }
 
-test "in a narrow tray, pressing the offer twice doesn't also guess the rest" {
+test "in a narrow tray, pressing the button twice doesn't also guess the rest" {
   set_time_limit(120s)
   (tests, loose) = each(("AB AC", "A B D E F G H DEAD"), ("", "A B C D E F G H DEAD"))
   tab = trainer_after(tests)
   tab.resize(360, 2200)
   tab.click("Label C")
-  tab.point_at(offer, 100.0, 8.0)
+  tab.point_at(place_button, 100.0, 8.0)
   for _ in 0..2 {
     tab.pointer_down()
     tab.pointer_up()
@@ -183,7 +185,7 @@ test "in a narrow tray, pressing the offer twice doesn't also guess the rest" {
 }
 
 fn is_declined(tab: BrowserTab, label: Str) -> Bool {
-  tab.texts(css(".foothold[role=status]")) == ["The readings don't settle {label} yet."]
+  tab.texts(css(".placement[role=status]")) == ["The readings don't settle {label} yet."]
 }
 
 test "asking about a label that the readings don't settle moves nothing, and costs nothing" {
@@ -213,7 +215,7 @@ test "a label that was never fired is placed once it's settled by elimination" {
   expect is_declined(tab, "DEAD")
   fire_all(tab, "EG EH")
   ask_to_place(tab, "F")
-  expect labels_on(tab, 8) == ["F"] and not is_offered(tab, "DEAD")
+  expect labels_on(tab, 8) == ["F"] and not is_button_shown(tab, "DEAD")
 }
 
 test "a right label that the readings don't settle is declined, and stays where it is" {
@@ -235,7 +237,7 @@ test "ground control's no is gone once there's another reading, or another tab's
   ask_to_place(tab, "A")
   expect is_declined(tab, "A")
   if tests == "AB" { fire(tab, "AC") } else { player.sit_down().visit("/?capsule=trainer-3") }
-  expect tab.texts(css(".foothold")).join("") == "" and is_offered(tab, "A")
+  expect tab.texts(css(".placement")).join("") == "" and is_button_shown(tab, "A")
 }
 
 test "ground control's no outlasts a replay, but not a choice, Escape or a reload" {
@@ -260,7 +262,7 @@ test "ground control's no outlasts a replay, but not a choice, Escape or a reloa
   }
 
   tab.click("Label A")
-  expect tab.is_visible(offer) and tab.is_visible("It costs the third star.")
+  expect tab.is_visible(place_button) and tab.is_visible("It costs the third star.")
 }
 
 test "a placed label that's moved is still named in the tray, and counts for nothing in the log" {
