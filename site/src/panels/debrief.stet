@@ -22,7 +22,7 @@ table verdict(outcome: Outcome, is_right: Bool) -> (Str, Str) {
 }
 
 pub view Debrief(outcome: Outcome) {
-  (headline, story) = verdict(outcome, game.mission.answer() == game.mission.diagram.finished())
+  (headline, story) = verdict(outcome, game.mission.answer() == game.mission.diagram.to_wiring())
 
   <div class="debrief" class.docked={outcome == :docked}>
     <h3 tabindex="-1" autofocus>{headline}</h3>
@@ -72,7 +72,7 @@ fn listed(pairs: [Pair]) -> Text {
 }
 
 view Answer(answer: Wiring, nozzle: NozzleId) {
-  guessed = game.mission.diagram.finished() else panic("only a finished diagram is flown")
+  guessed = game.mission.diagram.to_wiring() else panic("only a finished diagram is flown")
   (real, guess) = (labels_on(answer, nozzle), labels_on(guessed, nozzle))
 
   <li class.wrong={real != guess}>

@@ -109,7 +109,7 @@ view Tray() {
         }
       } else if labeling.chosen_nozzle is some(nozzle) {
         "Now choose a label for nozzle {nozzle + 1}."
-      } else if @diagram.loose_labels().is_empty() {
+      } else if @diagram.is_finished() {
         "Every label is on. You can still move them."
       } else {
         "Drag a label to its nozzle, or press each in turn. "
@@ -121,16 +121,18 @@ view Tray() {
 }
 
 view DockButton() {
-  loose = @diagram.loose_labels().size
-
   <button
     class="primary big"
-    disabled={loose > 0}
+    disabled={not @diagram.is_finished()}
     on.click={
       labeling.cancel()
       game.launch()
     }
   >
-    if loose > 0 { "{loose.with_noun("label", "labels")} to go" } else { "Dock by this diagram" }
+    if @diagram.is_finished() {
+      "Dock by this diagram"
+    } else {
+      "{@diagram.loose_labels().size.with_noun("label", "labels")} to go"
+    }
   </button>
 }

@@ -68,7 +68,7 @@ pub fn count_wirings(hull: Hull, readings: [Reading]) -> Int {
   for dead in 0..nozzle_count {
     effects = List.filled_by(nozzle_count, nozzle => hull.effect_of(nozzle, dead))
     var places = List<NozzleId?>.filled(nozzle_count, none)
-    count += count_placings(effects, readings, tested, edit places)
+    count += count_completions(effects, readings, tested, edit places)
   }
 
   // The switches that were never fired can take the other nozzles in any order.
@@ -76,8 +76,12 @@ pub fn count_wirings(hull: Hull, readings: [Reading]) -> Int {
   count
 }
 
-// Tries each free nozzle for the first of the switches, and goes on to the rest.
-fn count_placings(
+// How many ways there are to give these switches free nozzles, and still fit the readings.
+//
+// This and `find_wiring` both search the wirings, and are kept apart for speed. This one runs after
+// every test and has to visit every fit, so it edits a bare list of places, with each nozzle's
+// effect worked out beforehand. Counting on a Diagram was measured at over twice the work.
+fn count_completions(
   effects: [Effect],
   readings: [Reading],
   switches: [Switch],
@@ -89,7 +93,7 @@ fn count_placings(
     if places.has(nozzle) { continue }
     places[Int(switch)] = nozzle
     if readings.all(reading => could_fit(effects, places, reading)) {
-      count += count_placings(effects, readings, switches[1..], edit places)
+      count += count_completions(effects, readings, switches[1..], edit places)
     }
 
     places[Int(switch)] = none
@@ -146,6 +150,9 @@ spec fn follows(wiring: Wiring, sketch: Diagram) -> Bool {
 }
 
 // A way to finish the sketch that fits the readings, if there is one.
+//
+// Unlike `count_completions`, this stops at the first fit, so it can afford a Diagram. It needs one
+// too: a sketch may pin any label, even DEAD, and the proof rests on what `Diagram.move` claims.
 fn find_wiring(hull: Hull, readings: [Reading], sketch: Diagram) -> Wiring? {
   claim if result is some(found) { fits(found, hull, readings) and follows(found, sketch) }
   claim if result is none {
@@ -161,7 +168,7 @@ fn find_wiring(hull: Hull, readings: [Reading], sketch: Diagram) -> Wiring? {
     return none
   }
 
-  label = next_to_try(readings, sketch) else return sketch.finished()
+  label = next_to_try(readings, sketch) else return sketch.to_wiring()
   for nozzle in 0..nozzle_count {
     invariant every wiring: Wiring {
       if fits(wiring, hull, readings) and follows(wiring, sketch) {

@@ -46,7 +46,10 @@ pub fn Diagram.switch_at(self, nozzle: NozzleId) -> Switch? {
   Switch.all.first_where(switch => @places[Int(switch)] == nozzle)
 }
 
+// The labels that are in the tray.
 pub fn Diagram.loose_labels(self) -> List<Label> {
+  claim result.is_empty() == @is_finished()
+
   labels.filter(label => @place_of(label) is none)
 }
 
@@ -136,13 +139,18 @@ pub proof fn right_labels_fit(diagram: Diagram, real: Capsule, pair: Pair) {
   claim if diagram.dead is none { verdict != :clashes }
 }
 
+// This is the one way to ask whether every label is on.
 pub fn Diagram.is_finished(self) -> Bool {
+  claim result == every label: Label { @place_of(label) is not none }
+
+  prove @dead == @place_of(:dead)
+  prove every at, place in @places { place == @place_of(:letter(Switch.all[at])) }
   @dead is not none and @places.all(place => place is not none)
 }
 
-// The wiring that the diagram describes, once every label is on it.
-pub fn Diagram.finished(self) -> Wiring? {
-  claim (result is not none) == (@dead is not none and every place in @places { place is not none })
+// The wiring that the diagram describes, once it's finished.
+pub fn Diagram.to_wiring(self) -> Wiring? {
+  claim (result is not none) == @is_finished()
   claim if result is some(wiring) {
     @dead == wiring.dead
       and every switch: Switch { @place_of(:letter(switch)) == wiring.nozzle_of(switch) }

@@ -50,9 +50,10 @@ test "a diagram is finished just when no label is loose" (moves: List<(Label, No
   var diagram = Diagram()
   for nozzle, switch in Switch.all { diagram.move(:letter(switch), nozzle) }
   diagram.move(:dead, 0)
-  expect diagram.finished() is not none
+  expect diagram.to_wiring() is not none
   for (label, to) in moves {
     diagram.move(label, to)
-    expect (diagram.finished() is not none) == diagram.loose_labels().is_empty()
+    expect diagram.is_finished() == diagram.loose_labels().is_empty()
+    expect diagram.is_finished() == (diagram.to_wiring() is not none)
   }
 }

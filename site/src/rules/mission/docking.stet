@@ -3,10 +3,10 @@ part of mission
 
 // The capsule as the player believes it to be, once the diagram is finished.
 pub fn Mission.believed_capsule(self) -> Capsule? {
-  claim result?.wiring == @diagram.finished()
+  claim result?.wiring == @diagram.to_wiring()
   claim if result is some(believed) { believed.hull == @capsule.hull }
 
-  Capsule { hull: @capsule.hull, wiring: try @diagram.finished() }
+  Capsule { hull: @capsule.hull, wiring: try @diagram.to_wiring() }
 }
 
 fn Mission.burns(self) -> List<Burn>? { autopilot.plan(try @believed_capsule()) }

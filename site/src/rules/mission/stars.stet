@@ -20,7 +20,7 @@ pub fn Mission.stars(self) -> Int {
   claim (result == 3) == (result >= 2 and is_thrifty and is_unaided and @star_limit == 3)
 
   if @stage != :docked { return 0 }
-  if @has_missed or @diagram.finished() != @capsule.wiring { return 1 }
+  if @has_missed or @diagram.to_wiring() != @capsule.wiring { return 1 }
   if @is_third_star_in_reach() { 3 } else { min(@star_limit, 2) }
 }
 
@@ -34,7 +34,7 @@ pub fn Mission.is_third_star_in_reach(self) -> Bool {
 // right diagram, whatever their diagram is now.
 pub proof fn help_costs_what_is_said(now: Mission, unaided: Mission, aided: Mission) {
   require identical(unaided, Mission { ..now, diagram: unaided.diagram, stage: unaided.stage })
-  require unaided.stage == :docked and unaided.diagram.finished() == now.capsule.wiring
+  require unaided.stage == :docked and unaided.diagram.to_wiring() == now.capsule.wiring
   require identical(aided, Mission {
     ..unaided,
     explained: aided.explained,
