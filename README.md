@@ -1,219 +1,224 @@
 # Eight Unlabeled Thrusters
 
-A deduction puzzle on a web page. The labels have floated off your capsule's eight switches, and one
-nozzle is dead. Work out the wiring from a few test firings, and then watch an autopilot try to dock
-by your diagram, mistakes and all.
+This is a deduction puzzle on a web page. The labels have floated off your capsule's eight switches,
+and one nozzle is dead. You work out the wiring from a few test firings, and then watch an autopilot
+try to dock by your diagram, mistakes and all.
 
-It's written in Stet, whose pages are experimental, and has only been tried in Chromium.
+To start it, run `stet run --watch`, which needs Node 22.15 or later, and open the address that it
+prints. It's written in Stet, whose pages are experimental, and has only been tried in Chromium.
 
-    stet run --watch    # serves the page, and needs Node 22.15 or later
-    stet test           # needs Chromium too
-    stet prove
-    stet release        # writes site/dist, to be served at the top of a site
+## A first game
+
+A first visit opens Trainer 11, as does the link `/?capsule=trainer-11`. Each nozzle's box on the
+diagram has three figures: its sideways push, its fore–aft push and its spin.
+
+1. Flip switches A and B, and press Fire. The dials read −1 −1 −2, and ground control says that this
+   must be nozzles 5 and 6, either way round.
+2. Fire A and C. They read 0 0 +2, which is nozzles 4 and 5 added together. Only 5 is in both tests,
+   so A is 5, B is 6 and C is 4.
+3. Fire A and D. They read −1 −1 +4, which is nozzles 5 and 7, so D is 7.
+4. Fire E and G, which read +1 −1 −4, and then E and H, which read +2 0 0. The first is nozzles 1
+   and 3, and the second is 2 and 3, so E is 3, G is 1 and H is 2.
+5. That leaves nozzle 8 for F. The other seven have all pushed, so 8 is the dead one.
+6. Drag G, H, E, C, A, B, D and F to nozzles 1 to 8, and DEAD to 8. Every test in the log says
+   "fits".
+7. Press "Dock by this diagram". The flight ends with "Hard dock!" and three stars.
 
 ## How to play
 
-1. **Flip two switches and fire.** Three dials show the sum of the two nozzles' sideways push,
-   fore–aft push and spin. A test costs 2 units of fuel, and replaying an old one is free.
-2. **Read the log.** It checks each reading against your diagram, and counts the wirings that are
-   still possible. While the DEAD tag is in the tray, a test that would fit with the tag beside one of
-   its letters says so, as in "fits if 8 is dead". Ground control will explain a reading if you ask.
-3. **Label the nozzles,** by dragging, by pressing a label and then a nozzle, or with the keys that
-   "How to play" lists. A nozzle's box, its circled number and its bell all take a label. The dead
-   nozzle gets the DEAD tag as well as its letter.
-4. **Dock.** A flight that has neither docked nor crashed after 18 seconds ends as "Adrift". After a
-   miss, you can go back to the diagram with the fuel that's left, or give up and see the wiring.
+### Tests
+
+Each switch controls exactly one nozzle, and no two nozzles have the same effect on the dials. Only
+the dead one has none. A test fires two switches, and the dials show the sum of their nozzles. It
+costs 2 units of fuel, and replaying an old one is free.
+
+The log counts the wirings that fit the readings, and checks each reading against your diagram.
+While DEAD is in the tray, a test that would fit with DEAD beside one of its letters says so, as in
+"fits if 8 is dead".
+
+### Labels
+
+The diagram shows where the nozzles are and how they point, so a label gives its switch both a
+position and a direction. The dead nozzle gets the DEAD tag as well as its letter. Moving a label
+disturbs no other, except that a letter in its way trades places with it.
+
+You can drag a label, press it and then a nozzle, or use the keys that the page's "How to play"
+lists. A nozzle's box takes a label, and so does the nearest circled number within 1.1 squares,
+which includes the whole bell. A drop anywhere else peels the label off.
+
+### The flight
+
+The autopilot has no sensors, and chooses its burns from your diagram alone. It has its own fuel, so
+flights are free. A wrong diagram may still dock, as when it swaps two nozzles that only ever fire
+together. A flight that has neither docked nor crashed after 18 seconds ends as "Adrift".
+
+A miss shows which nozzles really fire. You can then go back to the diagram with the fuel that's
+left, as often as you like, or give up and see the wiring.
+
+### Stars
 
 Docking earns a star. A wholly right diagram on the first flight earns a second, and doing that in
-six tests without asking for help earns a third. A capsule that you've left can be played afresh
-from its link, but for two stars at most if you'd fired a test or had a label placed in it, and one
-if you'd flown it.
+six tests or fewer, without help, earns a third.
 
-There are five models, and 9,999 numbered capsules of each. They run from the symmetric Trainer to
-the Derelict, whose diagram has lost its figures, and then the Lifeboat. Share copies a link to
-yours. The browser keeps the mission, your best stars and which capsules you've played. Leaving a
-mission that has work in it asks first.
+A capsule that you've left starts afresh from its link, with a full tank. It can then earn two stars
+at most if you'd fired a test or had a label placed in it, and one if you'd flown it. A mission is
+recorded only when it's flown or left, so one whose save is lost before that lowers no limit.
 
-### A foothold from ground control
+### Help from ground control
 
-While a letter or the DEAD tag is picked up, the tray offers "Ask ground control to place it". If the
-readings settle that label, it moves to its right nozzle, as if you had moved it, and the page says
-where it went. It costs the third star, and no fuel. Ground control places one label in each mission,
-even if that one was right already, and you can move it afterwards like any other.
+There are two kinds of help, and each names its price. Help costs the third star, and no fuel. The
+page says "It costs no star now" once that star is out of reach: on a visit that's limited to fewer,
+after help that cost it, after a miss, or beyond six tests or par.
 
-A label is settled when every wiring that fits the log has it on the same nozzle, even if only by
-elimination. Your diagram and earlier flights don't count. Of any other label, ground control says
-"The readings don't settle A yet". That moves nothing, costs nothing, and leaves the offer open.
+An **explanation** lists the nozzles that could have given a reading. A Trainer's first test is
+explained unasked, and that costs nothing.
 
-The offer and "Explain" both name their price. They say "It costs no star now" once the third star is
-out of reach: on a visit that's limited to fewer, after help that cost it, after a miss, or beyond six
-tests or par.
+A **placement** moves one label to its right nozzle, as if you had moved it. Pick up a letter or
+DEAD, and press "Ask ground control to place it".
+
+- The label has to be *settled*, which means that every wiring that fits the log has it on the same
+  nozzle, even if only by elimination. Your diagram and earlier flights don't count.
+- Each mission has one placement, and starting afresh gives another. It's used up even if the label
+  was right already. You can move the label afterwards, and the tray goes on saying where it
+  belongs. A placement isn't a reading, so the log's count of wirings ignores it.
+- Of any other label, ground control says "The readings don't settle A yet", and the label is put
+  down. That moves nothing and costs nothing, and you can ask again. The message isn't saved, and
+  goes once a label or a nozzle is chosen, or there's a new reading.
+
+### Capsules and saving
+
+There are five models, with 9,999 numbered capsules of each. They run from the symmetric Trainer to
+the Derelict, whose diagram has lost its figures, and then the Lifeboat. "New capsule" draws one
+that you haven't played, while there is one, and Share copies a link to yours.
+
+The page asks before you leave a mission that has work in it. Spent fuel, a label on the diagram and
+a placement all count as work, until the wiring is shown.
+
+The browser keeps the mission, each model's best stars and which capsules you've played. A save that
+breaks a rule is set aside, and you're told. An open tab then plays on with the mission that it had,
+and a new one starts on Trainer 11. If the saved stars can't be read, the limits on played capsules
+are lost with them. A mission from an earlier page keeps its placement, even if its readings don't
+settle that. If the storage is full, the page says so, and a reload undoes what wasn't saved, even a
+placement.
+
+Cheating outside the page doesn't matter. The storage has the real wiring, a second browser knows
+nothing of the first, and a save that's edited consistently is accepted, as when a reading is erased
+and its fuel put back, a placement is erased, or a best of one star is made three.
 
 ### The Lifeboat
 
-Its tests have to be planned. These rules take the place of the 2 units and the six tests above.
+A Lifeboat's tests have to be planned. These rules take the place of the 2 units and the six tests.
 
-- **Its number fixes a chart of the 28 pairs.** Six are locked, and each of the others costs from 1
-  to 5 units. The autopilot ignores both. Pressing a pair flips its switches, and never fires. Tab
-  stops once on the chart, and the arrow keys move round it.
-- **A pair that's locked or too dear is refused,** with the reason. Any other may be fired, and no
-  test is left only when no unfired, unlocked pair can be paid for.
-- **A survey** is six unlocked pairs that link the switches into two groups of four, such as AB BC CD
-  and EF EG EH. **Par** is the cheapest survey's price, and the tank holds par plus 4. Good planning
-  never needs luck: every survey at par leaves exactly one wiring.
-- **The third star** needs the fuel spent to be par or less. One cheapest survey is shown once you've
-  docked or given up.
-- **A save is set aside** if its chart isn't its number's, its log has a locked pair, or its fuel
-  doesn't match its log.
+- Its number fixes a **chart** of the 28 pairs. Six are locked, and each of the others costs from 1
+  to 5 units. Locks and prices are drawn evenly, and the autopilot ignores both.
+- A pair that's locked or too dear is refused, and Fire gives the reason. Any other may be fired, so
+  you run out of tests only when no unfired, unlocked pair can be paid for.
+- A **survey** is six unlocked pairs that link the switches into two groups of four, such as AB BC
+  CD and EF EG EH. No two pairs of a Lifeboat's nozzles read alike, so each reading has one
+  explanation, and any survey finds the wiring. A chart that was chosen to suit the wiring would
+  have been a clue.
+- **Par** is the cheapest survey's price, which runs from 6 to 20. The tank holds par plus 4, and
+  the third star needs you to spend par or less. AB AC AD EF EG EH makes par in just seven
+  Lifeboats. One cheapest survey is shown once you've docked or given up.
+- Pressing a pair on the chart, even a refused one, puts just its switches up, and never fires.
+  Pressing it again puts them down. Tab stops once on the chart, and the arrow keys move round it.
 
-## The rules, and what's proved
+## What is proved
 
-The rules are in site/src/rules. These are proved:
+`stet prove` shows that these hold for every input.
 
-- **Each switch controls exactly one nozzle.** No two share a nozzle, and no nozzle is left without
-  one. The player's diagram never has two letters on a nozzle either.
-- **Every test costs a whole number of fuel units:** 2, or in a Lifeboat its price on the chart. The
-  tank is never overdrawn, no pair is paid for twice, no locked pair is fired, and a refused test
-  changes nothing. At the diagram, any other pair fires if it can be paid for, and a test is left
-  just when there's such a pair.
-- **Par is the price of a chart's cheapest survey,** and the tank holds par plus 4. The survey that's
-  named as cheapest has that price. That the code means by "survey" what "The Lifeboat" says above is
-  only tested.
-- **No two nozzles in a capsule have the same effect on the instruments,** and only the dead one has
-  none. Each reading in the log is the sum of its two switches' real nozzles.
-- **The autopilot chooses its burns from the player's diagram alone.** Two missions with the same
-  nozzles and the same labels get the same burns, and the same green outline in the flight, whatever
-  their real wiring, readings or fuel. Whether it docks is decided by flying the real capsule.
+- **Wiring and readings follow the first paragraph of "Tests".** No two switches share a nozzle, and
+  no nozzle is left without one.
+- **Fuel is charged as described, in whole units.** The tank is never overdrawn, no pair is paid for
+  twice, and a refused test changes nothing. A pair fires, and a test is left, just when the rules
+  say.
+- **A Lifeboat's par and tank are right,** and the survey that's named as cheapest costs par.
+- **The rule for moving a label holds,** and no nozzle ever has two letters.
+- **The log never says "clash" of two right letters, unless DEAD is on a wrong nozzle.** With DEAD
+  right too, it says "fits". It says "fits if 8 is dead" just when "Tests" says that it does.
+- **An explanation lists every way to get its reading,** and no others, so the real one is there.
+- **A label is placed just when the rules say, and never wrongly.** No label that was right is
+  disturbed, and an ask that places nothing changes nothing.
+- **The same nozzles and labels always get the same burns,** and the same green outline in the
+  flight, whatever the real wiring, readings or fuel. Flying the real capsule decides whether it
+  docks.
 - **The autopilot's plan is right for the wiring that it's given.** On a capsule that's wired that
-  way, each burn would push or spin in the intended direction and in no other. That it's given the
-  diagram just as the player drew it is only tested.
-- **Ground control places a label just when the readings settle it, and never wrongly.** While its
-  offer is open, a settled label moves to its real nozzle, as if the player had moved it. No label
-  that was right is disturbed, and neither the fuel nor the log changes. Asking about a label that
-  isn't settled changes nothing at all.
-- **Ground control places one label at most in a mission, and that mission never earns three stars.**
-  Once it has, asking changes nothing, and the first two stars don't depend on having asked.
-- **Nothing in a mission changes its wiring or its chart, and only a test touches the fuel or the
-  log.** A mission never forgets a miss or a hint. Once the player has docked or given up, nothing in
-  it changes at all.
-- **While the player is working, a mission tells no more of its wiring than the readings do.** If two
-  wirings both fit those, the rules give the page the same answers for both, even when ground control
-  is asked to place a label.
-- **Moving a label disturbs no other,** except a letter that's in the way, which trades places.
-- **A saved mission is loaded only if it's consistent.** Its capsule and any chart are the ones for
-  its number, its fuel matches its log, and its readings and any placed label are right. It can say
-  "docked" only if its diagram docks, and "missed" or "given up" only if that's finished and doesn't.
-  Honest play never leads to a mission that fails this check.
-- **A mission's stars are given as "How to play" says above,** up to the limit that it began with.
-  That's the limit which the records give its capsule, and package.stet lets nothing else begin one.
-  Recording a mission lowers that capsule's limit as described there, and no other's, and never
-  raises a limit. A model's best becomes the higher of its old best and that mission's stars. That a
-  new player starts with no stars, and with a limit of three, is only tested.
-- **The rule for the price of help is right.** It says that the third star is in reach just when
-  docking by the right diagram would earn three. Help then costs that one star, and otherwise none. A
-  star that's out of reach stays so. That "Explain" and the offer go by this rule is only tested.
-- **The page boards a capsule only after finding no work to lose, or getting a yes from the player.**
-  Spent fuel, a label on the diagram and ground control's placed label all count as work, until the
-  wiring is shown. That the question is about the very mission that's replaced, and that nothing but
-  boarding replaces a mission, is only tested.
-- **An explanation lists every way that two nozzles could give a reading,** and no others, so the real
-  one is among them.
-- **The log never says "clash" of two right letters, unless DEAD is on a wrong nozzle.** With the tag
-  right too, it says "fits". It says "fits if 8 is dead" just when the tag is in the tray, one of the
-  test's letters is on 8, and the diagram would give that reading with the tag there.
+  way, each burn would push or spin in the intended direction and in no other.
+- **A mission's stars are counted as described,** up to the limit that the records gave the mission,
+  and package.stet lets nothing else begin one. Recording a mission lowers its own capsule's limit
+  by the rule, changes no other, and never raises one. A model's best becomes the higher of its old
+  best and that mission's stars.
+- **The rule for the price of help is right.** The third star is in reach just when docking by the
+  right diagram would earn three. Help then costs that one star, and otherwise none. A star that's
+  out of reach stays so.
+- **A mission's wiring and chart never change,** and only a test touches the fuel or the log. A
+  mission never forgets a miss or help. Once you've docked or given up, nothing in the mission
+  changes at all.
+- **While you're working, a mission tells no more of its wiring than the readings do.** If two
+  wirings both fit those, the rules give the page the same answers for both, even when it asks for a
+  placement.
+- **A saved mission is loaded only if it's consistent,** as honest play always leaves it. Its
+  capsule and any chart are its number's, its fuel matches its log, its log has no locked pair, and
+  its readings and placement are right. It says "docked" only if its diagram docks, and "missed" or
+  "given up" only if that's finished and doesn't.
+- **The page boards a capsule only after finding no work to lose, or getting your yes.**
 
-Where the proofs stop:
+Apart from the last, the proofs are about the rules, and not about what the page draws, which rule
+it calls or the browser's storage. They assume that the code finishes, without a number overflowing
+or the search for a hull going on forever.
 
-- Apart from the rule on boarding, they're about the rules, and not about what the page draws or
-  which rule it calls. They assume that the code finishes, without a number overflowing or the search
-  for a hull going on forever.
-- They don't cover the browser's storage. If it's full, the page says so, and a reload undoes what
-  wasn't saved, even ground control's one label. If the saved stars can't be read, the limits on
-  played capsules are lost with them. A mission is recorded when it's flown or left, so one whose save
-  is lost before that doesn't lower its capsule's limit.
-- A save that's edited into another that's consistent is accepted, as when a reading is erased and
-  its fuel put back, ground control's answer is erased, or a best of one star is made three.
-- The proof about clues covers just the questions and steps that are listed at the end of
-  mission.stet. package.stet stops a view from asking any other, playing a copy of the mission,
-  building a capsule from its number or reading the saved text. game.stet and the rules could still
-  pass the wiring on, as could a new public field. A mission that an earlier page saved keeps its
-  placed label, even if its readings don't settle that.
-- That a Lifeboat's chart is no clue isn't proved. It rests on `chart_for`, which never looks at the
-  capsule.
+The proof of secrecy covers just the questions and steps in site/src/rules/mission/secrecy.stet.
+package.stet stops a view from asking any other, playing a copy of the mission, building a capsule
+from its number or reading the saved text. game.stet and the rules could still pass the wiring on,
+as could a new public field. That a chart is no clue isn't proved, and rests on `chart_for`, which
+never looks at the capsule.
 
-These are checked as the page runs:
+Some things are checked each time that the page makes or reads them. Those are the saves, that a
+random hull has an autopilot's plan whichever nozzle is tagged as dead, that no two pairs of a
+Lifeboat's nozzles read alike, and that a chart has six locks and a survey.
 
-- The saved mission and stars, each time that they're read. A save that breaks a rule is set aside,
-  and the player is told. An open tab plays on with the mission that it had, and a new one starts on
-  the first Trainer.
-- A random hull, as it's built, to see that the autopilot has a plan whichever nozzle is tagged as
-  dead. A test does that for the Trainer's.
-- A Lifeboat's hull, as it's built, to see that no two pairs of its nozzles read alike.
-- A chart, as it's drawn or loaded, to see that it has six locks and a survey.
+## What is only tested
 
-These are only tested:
+`stet test`, which needs Chromium, tries these on examples.
 
-- A nozzle's push and spin follow from its place and direction.
-- In the first four models, six tests are always enough: A with B, C and D, and then E with F, G and
-  H. That's tried on every one of their 39,996 capsules, and a checksum shows that none has changed.
-  Shared links and saved missions both depend on that.
-- In a Lifeboat, every survey at par leaves exactly one wiring. That's tried on all 9,999, with a
-  slow search that also confirms each par, and they have their own checksum. That dearer surveys do
-  too is argued in shipyard.stet, and tried on a sample.
-- The flight itself: that a right diagram docks, that the green outline always does, and when a
-  wrong diagram crashes or drifts.
-- That a mission reads back from its saved text, and that saves from earlier pages load as they were.
-- That the offer stays gone after a reload and in a second tab, and that a tab which missed a change
-  of capsule places nothing. A browser has no lock on its storage, so two tabs that ask within a few
-  milliseconds of each other might both be answered.
-- That each box's line on the diagram reaches its own nozzle's number, and keeps clear of the other
-  numbers, boxes and lines. That's tried on all 495 ways to lay out each side of a hull.
-- That a press or a drop on a drawn nozzle, by mouse or finger, counts as one on its box.
-- That the price which is paid is the one that was shown, even if another tab has changed capsule,
-  and that the cheapest survey stays hidden until the mission is over.
-- The count of possible wirings, and that a diagram with wrong labels predicts the right sum, which
-  decides whether they clash.
-- That the page records each mission that's flown or left, and begins each mission from the newest
-  saved records, even if the last mission's save is damaged or missing. Also that the hangar draws a
-  capsule that hasn't been played.
-- All that the page shows and does, including sample pixels of each drawing, and that two wirings
-  which read alike look alike. The tests run the sounds' code, but nobody has listened to them.
-
-## Choices where the brief is silent
-
-- The diagram shows where the nozzles are and how they point, so a label on a nozzle gives its
-  switch both a position and a direction.
-- In the drawing, a press or a drop goes to the nearest circled number within 1.1 squares, which takes
-  in the whole bell. A drop that's farther from every number, and on no box, peels the label off.
-- Flights are free, since the autopilot has its own fuel. After a miss the player may fly again
-  without limit, and see which nozzles really fire, at the price of two stars.
-- The autopilot has no sensors. A wrong diagram may dock, for one star, as when it swaps two nozzles
-  that only ever fire together.
-- A capsule that's been left starts afresh, with a full tank, for fewer stars.
-- Cheating outside the page doesn't matter. The browser's storage has the real wiring, a save that's
-  edited consistently is accepted, and a second browser knows nothing of the first.
-- Ground control explains a Trainer's first test unasked, and that costs no star.
-- The star that a placed label costs stays lost if the capsule is left and played afresh, as an
-  explanation's does. The fresh mission has its own offer.
-- Where ground control placed a label stays in the tray for the rest of the mission, wherever the
-  label goes, and counts as work. It isn't a reading, so the log's count of wirings ignores it.
-- When ground control declines, the label is put down. That answer isn't saved, and goes once a label
-  or a nozzle is chosen, or there's a new reading.
-- No two pairs of a Lifeboat's nozzles read alike, so any survey solves it, whatever the wiring.
-  Choosing the chart to suit the wiring would have made it a clue. So each reading has just one
-  explanation, and the hard part is the plan.
-- Locks and prices are drawn evenly, which gives pars from 6 to 20. The old recipe, AB AC AD EF EG
-  EH, happens to make par in seven Lifeboats.
-- Pressing a pair on the chart puts any other switches down, and pressing it again puts its own
-  down. One that's locked or too dear can be pressed too, and Fire then gives the reason.
+- **Capsules.** A nozzle's push and spin follow from its place and direction, and the Trainer's hull
+  has a plan whichever nozzle is dead. In all 39,996 capsules of the first four models, AB AC AD EF
+  EG EH leaves one wiring. Checksums show that no capsule or chart has changed, which links and
+  saves depend on.
+- **Surveys.** The code means by "survey" what "The Lifeboat" does. In all 9,999 Lifeboats, a slow
+  search confirms par, and every survey at par leaves one wiring. That dearer ones do too is argued
+  in shipyard.stet, and tried on a sample.
+- **The log.** Its count of wirings is right, and a diagram with wrong labels predicts the right
+  sum, which decides whether they clash.
+- **The flight.** The autopilot is given the diagram just as you drew it. A right diagram docks, the
+  green outline always does, and wrong ones crash or drift where they should.
+- **Prices.** Both kinds of help name the price that the rule gives. A test costs what was shown,
+  even if another tab has changed capsule. The cheapest survey stays hidden until the mission is
+  over.
+- **Saves.** A mission reads back from its text, and saves from earlier pages load as they were.
+- **Records.** A new player has no stars, and a limit of three. The page records each mission when
+  it should, and begins each from the newest records, even if the last save is damaged or missing.
+- **Boarding.** "New capsule" draws as described. The question is about the very mission that's
+  replaced, and nothing but boarding replaces one.
+- **Tabs.** A placement stays used after a reload and in a second tab, and a tab that missed a
+  change of capsule places nothing. A browser has no lock on its storage, so two tabs that ask
+  within a few milliseconds of each other might both be answered.
+- **The diagram.** A drawn nozzle acts as its box does, by mouse or finger. In all 495 layouts of a
+  hull's side, each box's line reaches its own number, and keeps clear of the other numbers, boxes
+  and lines.
+- **The page.** The tests play the first game above, read what the page shows, sample each drawing's
+  pixels, and see that two wirings which read alike look alike. They run the sounds' code, but
+  nobody has listened to it.
 
 ## The code
 
-In site/src, the files at the top hold the page's state, panels/ has its views, and art/ paints the
-canvases.
+In site/src, the files at the top hold the page's state, rules/ has the rules, panels/ has the
+views, and art/ paints the canvases. rules/budget.stet and panels/model_look.stet have how a
+Lifeboat differs. Tests are beside their code, and player.tests has the helpers for those of the
+page. `stet release` writes site/dist, which has to be served at the top of a site.
 
 The page uses Stet's look, icons, dialogs, toasts, shortcuts and data table, and extra/sortable's
 `dragging`. It leaves out extra/sortable's lists and boards, since labels trade places on a drawing
 and have no order. It also leaves out the shortcuts' help sheet, whose 19 rows fit in two sentences.
-The chart takes its arrow keys from extra/data_table/cells, but isn't a data table or its grid, since
-it's a triangle of buttons, with no records to sort, select or edit.
+The chart takes its arrow keys from extra/data_table/cells, but isn't a data table or its grid,
+since it's a triangle of buttons, with no records to sort, select or edit.

@@ -4,6 +4,28 @@ import ./player { ink_at }
 
 with test_tabs
 
+test "README.md's first game runs as it's shown, from the first test to three stars" {
+  set_time_limit(120s)
+  tab = player.trainer_after("AB")
+  expect tab.is_visible("A + B must be nozzles 5 and 6, either way round.")
+  player.fire_all(tab, "AC AD EG EH")
+  expect tab.is_visible("1 wiring fits the readings")
+
+  // The window is tall, so that nothing has to be scrolled to in a drag.
+  tab.resize(1280, 1000)
+  for at, letter in "GHECABDF".bytes { tab.drag("Label {Char(letter)}", "Nozzle {at + 1}") }
+  tab.drag("Label DEAD", css("#callout-8"))
+  expect player.log_rows(tab) == [
+    "A + B −1 −1 −2 fits",
+    "A + C 0 0 +2 fits",
+    "A + D −1 −1 +4 fits",
+    "E + G +1 −1 −4 fits",
+    "E + H +2 0 0 fits",
+  ]
+  player.dock(tab)
+  expect tab.is_visible("Hard dock!") and player.stars(tab) == 3
+}
+
 test "both screens fit a phone, and the flight begins in view" {
   tab = player.sit_down()
   tab.resize(360, 560)
